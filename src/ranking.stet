@@ -1,0 +1,29 @@
+// Puts the sites in order, best first.
+
+// A site's longest unbroken sighting before the turnoff, in frames, for each direction.
+pub data Score { outbound: Size, inbound: Size }
+
+pub fn Score.warning(self) -> Size {
+  claim result >= @outbound and result >= @inbound and (result == @outbound or result == @inbound)
+
+  max(@outbound, @inbound)
+}
+
+fn Score.tie_breaker(self) -> Size { min(@outbound, @inbound) }
+
+// Returns the positions in `scores`, best first. Sites that tie in both directions keep their
+// order.
+pub fn rank(scores: [Score]) -> List<Int> {
+  // Every site is ranked exactly once.
+  claim is_permutation(result, range_list(0, scores.size))
+  claim every site in result { 0 <= site < scores.size }
+
+  // No site is ranked below one with a shorter warning.
+  claim every higher in 0..result.size, lower in higher..result.size {
+    scores[result[higher]].warning() >= scores[result[lower]].warning()
+  }
+
+  List
+    .filled_by(scores.size, site => site)
+    .sorted_by(site => (-scores[site].warning(), -scores[site].tie_breaker()))
+}

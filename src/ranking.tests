@@ -1,0 +1,10 @@
+fn score(outbound: Size, inbound: Size) -> Score { Score { outbound, inbound } }
+
+test "the longest sighting wins, from either direction" {
+  expect rank([score(6, 6), score(0, 7), score(8, 1)]) == [2, 1, 0]
+}
+
+test "the other direction breaks a tie, and then the scene's order" {
+  expect rank([score(9, 2), score(3, 9), score(9, 3)]) == [1, 2, 0]
+  expect rank([score(0, 0), score(0, 0)]) == [0, 1]
+}
