@@ -1,0 +1,134 @@
+// Decides what each pixel shows: the nearest of the shapes that cover it.
+import shading { Rgb }
+
+// A rectangle of the view's pixels. `right` and `bottom` aren't included.
+pub data Window { left: Size, top: Size, right: Size, bottom: Size }
+  where left <= right and top <= bottom
+
+pub fn Window.width(self) -> Size { @right - @left }
+pub fn Window.height(self) -> Size { @bottom - @top }
+pub fn Window.is_empty(self) -> Bool { @left == @right or @top == @bottom }
+pub fn Window.has(self, x: Int, y: Int) -> Bool { @left <= x < @right and @top <= y < @bottom }
+
+// A quantity that changes evenly across the view.
+pub data Ramp { per_column: F64, per_row: F64, at_origin: F64 }
+
+// It's worked out afresh for each pixel, and not by adding up steps, so that a pixel comes out the
+// same in every window that has it.
+fn Ramp.at(self, x: Int, y: Int) -> F64 { @per_column * F64(x) + @per_row * F64(y) + @at_origin }
+
+pub data Surface { color: Rgb, is_landmark: Bool = false }
+
+// A triangle as the driver sees it. It covers the pixels in `bounds` where no edge is negative.
+// There, its depth is `volume` over the sum of the edges.
+pub data Shape { bounds: Window, edges: [Ramp; 3], volume: F64, surface: Surface }
+
+// How far ahead the shape is at this pixel, in meters, or none if it doesn't cover the pixel.
+pub fn Shape.depth_at(self, x: Int, y: Int) -> F64? {
+  claim if result is some(depth) { depth > 0 and @bounds.has(x, y) }
+
+  if not @bounds.has(x, y) { return none }
+  a = @edges[0].at(x, y)
+  b = @edges[1].at(x, y)
+  c = @edges[2].at(x, y)
+  if a < 0 or b < 0 or c < 0 { return none }
+  depth = @volume / (a + b + c)
+  if depth > 0 { depth } else { none }
+}
+
+// `shape` is a position in the canvas's shapes.
+pub data Hit { shape: Size, depth: F64 }
+
+// A hit is at its shape's own depth.
+spec fn is_real(hit: Hit?, shapes: [Shape], x: Int, y: Int) -> Bool {
+  some(shown) = hit else return true
+  shown.shape < shapes.size
+    and shapes[shown.shape].depth_at(x, y) is some(depth)
+    and depth == shown.depth
+}
+
+// If `shape` covers the pixel, what's shown there is at least as near.
+spec fn is_not_behind(hit: Hit?, shape: Shape, x: Int, y: Int) -> Bool {
+  some(depth) = shape.depth_at(x, y) else return true
+  hit is some(shown) and shown.depth <= depth
+}
+
+spec fn is_nearest(hit: Hit?, shapes: [Shape], x: Int, y: Int) -> Bool {
+  is_real(hit, shapes, x, y) and every shape in shapes { is_not_behind(hit, shape, x, y) }
+}
+
+fn paint_row(shapes: [Shape], window: Window, y: Int) -> List<Hit?> {
+  claim result.size == window.width()
+  claim every column, hit in result { is_nearest(hit, shapes, window.left + column, y) }
+
+  var row: List<Hit?> = List.filled(window.width(), none)
+  for index, shape in shapes {
+    invariant row.size == window.width()
+    invariant every column, hit in row { is_real(hit, shapes, window.left + column, y) }
+    invariant every column, hit in row, done in 0..index {
+      is_not_behind(hit, shapes[done], window.left + column, y)
+    }
+
+    if not (shape.bounds.top <= y < shape.bounds.bottom) { continue }
+    for x in max(shape.bounds.left, window.left)..min(shape.bounds.right, window.right) {
+      invariant row.size == window.width()
+      invariant every column, hit in row { is_real(hit, shapes, window.left + column, y) }
+      invariant every column, hit in row, done in 0..index {
+        is_not_behind(hit, shapes[done], window.left + column, y)
+      }
+
+      invariant every column, hit in row {
+        if window.left + column < x { is_not_behind(hit, shape, window.left + column, y) }
+      }
+
+      depth = shape.depth_at(x, y) else continue
+      if row[x - window.left] is some(shown) and shown.depth <= depth { continue }
+      row[x - window.left] = Hit { shape: index, depth }
+    }
+  }
+
+  row
+}
+
+// A pixel with no hit shows the sky.
+pub type Canvas {
+  pub readonly window: Window,
+  pub readonly shapes: List<Shape>,
+  pub readonly rows: List<List<Hit?>>,
+}
+  claim @rows.size == @window.height() and every row in @rows { row.size == @window.width() }
+  // Nearer things always hide farther ones.
+  claim every line, row in @rows, column, hit in row {
+    is_nearest(hit, @shapes, @window.left + column, @window.top + line)
+  }
+
+// Of two shapes that are exactly as near, the earlier one shows.
+pub fn paint(take shapes: List<Shape>, window: Window) -> Canvas {
+  claim identical(result.shapes, old shapes) and result.window == window
+
+  rows = List.filled_by(window.height(), line => paint_row(shapes, window, window.top + line))
+  Canvas { window, shapes, rows }
+}
+
+pub fn Canvas.shows_landmark(self, hit: Hit?) -> Bool {
+  hit is some(shown) and @shapes[shown.shape].surface.is_landmark
+}
+
+pub fn Canvas.landmark_pixels(self) -> Size {
+  @rows.sum(row => row.count(hit => @shows_landmark(hit)))
+}
+
+// A pixel never counts if some scenery there is in front of every part of the landmark.
+pub proof fn hidden_pixels_never_count(canvas: Canvas, line: Size, column: Size, blocker: Size) {
+  require line < canvas.rows.size and column < canvas.rows[line].size
+  require blocker < canvas.shapes.size
+
+  spec x = canvas.window.left + column
+  spec y = canvas.window.top + line
+
+  require canvas.shapes[blocker].depth_at(x, y) is some(near) and every shape in canvas.shapes {
+    if shape.surface.is_landmark and shape.depth_at(x, y) is some(far) { near < far }
+  }
+
+  claim not canvas.shows_landmark(canvas.rows[line][column])
+}
