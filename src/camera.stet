@@ -1,0 +1,123 @@
+// Projects the world onto the driver's view, in perspective.
+import vectors { vec3 }
+import ./canvas { Ramp, Shape, Window }
+import ./mesh { Cluster, Point, Triangle }
+
+pub type Camera {
+  pub readonly eye: Point,
+  pub readonly view: Window,
+  forward: Point,
+  right: Point,
+  down: Point,
+  focal_length: F64,  // in pixels
+}
+
+// The camera stays level from side to side. `field_of_view` is in degrees, across the width.
+pub fn Camera.new(
+  eye: Point,
+  toward: Point,
+  width: Size,
+  height: Size,
+  field_of_view: F64,
+) -> Camera {
+  forward = toward.normalize_or_zero()
+  right = forward.cross(vec3(0.0, 0.0, 1.0)).normalize() else panic("a road is never vertical")
+  Camera {
+    eye,
+    view: Window { left: 0, top: 0, right: width, bottom: height },
+    forward,
+    right,
+    down: forward.cross(right),
+    focal_length: F64(width) / 2 / (field_of_view / 2).to_radians().tan(),
+  }
+}
+
+fn Camera.middle_column(self) -> F64 { F64(@view.width() - 1) / 2 }
+fn Camera.middle_row(self) -> F64 { F64(@view.height() - 1) / 2 }
+
+// The way from the eye through a pixel's center, scaled to go one meter ahead.
+pub fn Camera.ray(self, x: Int, y: Int) -> Point {
+  across = @right * (F64(x) - @middle_column()) + @down * (F64(y) - @middle_row())
+  @forward + across * (1 / @focal_length)
+}
+
+// Returns (column * depth, row * depth, depth). Leaving the division undone means that a triangle
+// that reaches behind the driver needs no clipping.
+fn Camera.place(self, point: Point) -> Point {
+  away = point - @eye
+  depth = away.dot(@forward)
+  vec3(
+    away.dot(@right) * @focal_length + @middle_column() * depth,
+    away.dot(@down) * @focal_length + @middle_row() * depth,
+    depth,
+  )
+}
+
+// Keeps rounding from cutting a pixel off a triangle's bounds.
+const margin = 0.001
+
+// Of the pixels from `first` up to `end`, those whose centers lie among the three positions.
+fn covered(positions: Point, first: Size, end: Size) -> (Size, Size) {
+  low = min(positions.x, min(positions.y, positions.z))
+  high = max(positions.x, max(positions.y, positions.z))
+  from = (low - margin).ceil().to_int_clamped(first, end)
+  (from, ((high + margin).floor() + 1).to_int_clamped(from, end))
+}
+
+// A part of `window` that holds every pixel that the placed corners could cover.
+fn bounds_in(window: Window, a: Point, b: Point, c: Point) -> Window? {
+  if a.z <= 0 and b.z <= 0 and c.z <= 0 { return none }
+  if a.z <= 0 or b.z <= 0 or c.z <= 0 { return window }
+  (left, right) = covered(vec3(a.x / a.z, b.x / b.z, c.x / c.z), window.left, window.right)
+  (top, bottom) = covered(vec3(a.y / a.z, b.y / b.z, c.y / c.z), window.top, window.bottom)
+  bounds = Window { left, top, right, bottom }
+  if bounds.is_empty() { none } else { bounds }
+}
+
+// Two triangles that share an edge get exactly opposite ramps, so no pixel slips between them.
+fn edge(from: Point, to: Point, sign: F64) -> Ramp {
+  normal = from.cross(to) * sign
+  Ramp { per_column: normal.x, per_row: normal.y, at_origin: normal.z }
+}
+
+fn Camera.shape_of(self, triangle: Triangle, window: Window) -> Shape? {
+  (a, b, c) = (@place(triangle.a), @place(triangle.b), @place(triangle.c))
+  bounds = try bounds_in(window, a, b, c)
+  volume = a.dot(b.cross(c))
+  sign = volume.sign()
+  Shape {
+    bounds,
+    edges: [edge(b, c, sign), edge(c, a, sign), edge(a, b, sign)],
+    volume: volume.abs(),
+    surface: triangle.surface,
+  }
+}
+
+// The inward normals of the planes through the eye that enclose a window, with a pixel to spare.
+fn Camera.sides_of(self, window: Window) -> [Point; 5] {
+  top_left = @ray(window.left - 1, window.top - 1)
+  top_right = @ray(window.right, window.top - 1)
+  bottom_right = @ray(window.right, window.bottom)
+  bottom_left = @ray(window.left - 1, window.bottom)
+  [
+    @forward,
+    top_left.cross(top_right).normalize_or_zero(),
+    top_right.cross(bottom_right).normalize_or_zero(),
+    bottom_right.cross(bottom_left).normalize_or_zero(),
+    bottom_left.cross(top_left).normalize_or_zero(),
+  ]
+}
+
+// The triangles that may show in `window`, in their order.
+pub fn Camera.project(self, clusters: [Cluster], window: Window) -> List<Shape> {
+  sides = @sides_of(window)
+  var shapes = List<Shape>()
+  for cluster in clusters {
+    if sides.any(side => side.dot(cluster.center - @eye) < -cluster.radius) { continue }
+    for triangle in cluster.triangles {
+      if @shape_of(triangle, window) is some(shape) { shapes.push(shape) }
+    }
+  }
+
+  shapes
+}

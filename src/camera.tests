@@ -1,0 +1,71 @@
+import random
+import shading
+import ./canvas { Surface }
+
+const landmark = Surface { color: shading.white, is_landmark: true }
+const origin: Point = vec3(0.0, 0.0, 0.0)
+const east: Point = vec3(1.0, 0.0, 0.0)
+
+// A square sign, 10 m on a side, that stands to the left of a driver who's heading east.
+fn sign_at(distance: F64) -> List<Cluster> {
+  mesh.clusters(
+    mesh.quad(
+      vec3(distance, 0, 0),
+      vec3(distance, 10, 0),
+      vec3(distance, 10, 10),
+      vec3(distance, 0, 10),
+      landmark,
+    )
+  )
+}
+
+test "a sign twice as far has a quarter of the pixels, and one behind has none" {
+  camera = Camera(origin, east, 200, 100, 90)
+  for (distance, pixels) in [(50.0, 400), (100.0, 100), (-50.0, 0)] {
+    shapes = camera.project(sign_at(distance), camera.view)
+    expect canvas.paint(shapes, camera.view).landmark_pixels() == pixels
+  }
+}
+
+test "what's up and to the driver's left is up and to the left in the view" {
+  camera = Camera(origin, east, 200, 100, 90)
+  expect camera.project(sign_at(50), camera.view)[0].bounds
+    == Window { left: 80, top: 30, right: 100, bottom: 50 }
+}
+
+// Where a ray meets the triangle's plane, if that's ahead and inside it.
+fn depth_along(ray: Point, eye: Point, triangle: Triangle) -> F64? {
+  normal = (triangle.b - triangle.a).cross(triangle.c - triangle.a)
+  depth = normal.dot(triangle.a - eye) / normal.dot(ray)
+  met = eye + ray * depth
+  sides = [(triangle.a, triangle.b), (triangle.b, triangle.c), (triangle.c, triangle.a)]
+  is_inside = sides.all(((from, to)) => (to - from).cross(met - from).dot(normal) >= 0)
+  if depth > 0 and is_inside { depth } else { none }
+}
+
+fn scatter(edit rng: random.Rng, reach: F64) -> Point {
+  vec3(rng.float() - 0.5, rng.float() - 0.5, rng.float() - 0.5) * (2 * reach)
+}
+
+test "any window shows what a ray through each of its pixels meets first" (seed: u32) {
+  var rng = random.new(u64(seed)), triangles = List<Triangle>()
+  for _ in 0..12 {
+    center = scatter(edit rng, 20)
+    (a, b, c) = (scatter(edit rng, 15), scatter(edit rng, 15), scatter(edit rng, 15))
+    triangles.push(mesh.triangle(center + a, center + b, center + c, landmark))
+  }
+
+  camera = Camera(scatter(edit rng, 10), scatter(edit rng, 1), 16, 12, 20 + 100 * rng.float())
+  (left, top) = (rng.below(16), rng.below(12))
+  window = Window { left, top, right: rng.between(left, 16), bottom: rng.between(top, 12) }
+  clusters = triangles.flat_map(alone => mesh.clusters([alone]))
+  for line, row in canvas.paint(camera.project(clusters, window), window).rows {
+    for column, hit in row {
+      ray = camera.ray(left + column, top + line)
+      nearest =
+        triangles.filter_map(met => depth_along(ray, camera.eye, met)).min_by(depth => depth)
+      expect (hit is none) == (nearest is none)
+      if hit is some(shown) and nearest is some(depth) { expect shown.depth.is_near(depth, 1e-6) }
+    }
+  }
+}

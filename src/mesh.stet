@@ -1,0 +1,45 @@
+// Sunlit triangles in the world, which is measured in meters, with z pointing up.
+import shading { Rgb, rgb }
+import vectors { vec3 }
+import ./canvas { Surface }
+
+pub type Point = vectors.Vec3<F64>
+
+pub data Triangle { a: Point, b: Point, c: Point, surface: Surface }
+
+const toward_sun: Point = vec3(-0.45, -0.48, 0.75)
+const sunlight = rgb(0.85, 0.78, 0.62)
+const skylight = rgb(0.42, 0.46, 0.54)
+
+// The corners go counterclockwise, as seen from the side that's lit.
+pub fn triangle(a: Point, b: Point, c: Point, surface: Surface) -> Triangle {
+  facing = (b - a).cross(c - a).normalize_or_zero()
+  light = skylight + sunlight * F32(max(facing.dot(toward_sun), 0))
+  Triangle { a, b, c, surface: Surface { ..surface, color: surface.color * light } }
+}
+
+pub fn quad(a: Point, b: Point, c: Point, d: Point, surface: Surface) -> List<Triangle> {
+  [triangle(a, b, c, surface), triangle(a, c, d, surface)]
+}
+
+// Triangles inside one sphere, so that a camera can pass over all of them at once.
+pub data Cluster { center: Point, radius: F64, triangles: List<Triangle> }
+
+const cluster_size = 64
+
+fn cluster(triangles: [Triangle]) -> Cluster {
+  require not triangles.is_empty()
+
+  var low = triangles[0].a, high = triangles[0].a
+  for each_one in triangles {
+    low = low.min(each_one.a).min(each_one.b).min(each_one.c)
+    high = high.max(each_one.a).max(each_one.b).max(each_one.c)
+  }
+
+  Cluster { center: low.mix(high, 0.5), radius: (high - low).length() / 2, triangles }
+}
+
+// Drawing is fastest if triangles that are close in the list are close in the world.
+pub fn clusters(triangles: [Triangle]) -> List<Cluster> {
+  triangles.chunks(cluster_size).map(cluster)
+}
