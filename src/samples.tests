@@ -1,0 +1,24 @@
+// Roads and scenes that several modules' tests share.
+import random
+import ./scene { RoadPlan, Stretch }
+
+pub fn stretch(length: F64, turn: F64 = 0, rise: F64 = 0) -> Stretch {
+  Stretch { length, turn, rise, speed: none, inbound_speed: none }
+}
+
+// At 72 km/h, a car covers 20 m a second.
+pub fn plan_of(stretches: [Stretch]) -> RoadPlan { RoadPlan { speed: 72, stretches } }
+
+pub fn between(edit rng: random.Rng, low: F64, high: F64) -> F64 { low + (high - low) * rng.float() }
+
+// A few stretches, which may be as short, steep and tight as a scene allows.
+pub fn wild_plan(edit rng: random.Rng) -> RoadPlan {
+  var stretches = List<Stretch>()
+  for _ in 0..rng.between(1, 4) {
+    length = between(edit rng, 10, 90)
+    turn = (length / 15).to_degrees() * between(edit rng, -1, 1)
+    stretches.push(stretch(length, turn, length * between(edit rng, -0.3, 0.3)))
+  }
+
+  plan_of(stretches)
+}
