@@ -1,6 +1,6 @@
 // Roads and scenes that several modules' tests share.
 import random
-import ./scene { RoadPlan, Stretch }
+import ./scene { Landmark, RoadPlan, Scene, Site, Stretch, Turnoff }
 
 pub fn stretch(length: F64, turn: F64 = 0, rise: F64 = 0) -> Stretch {
   Stretch { length, turn, rise, speed: none, inbound_speed: none }
@@ -8,6 +8,16 @@ pub fn stretch(length: F64, turn: F64 = 0, rise: F64 = 0) -> Stretch {
 
 // At 72 km/h, a car covers 20 m a second.
 pub fn plan_of(stretches: [Stretch]) -> RoadPlan { RoadPlan { speed: 72, stretches } }
+
+// Bare land, with one site to the right of the turnoff.
+pub fn scene_of(road: RoadPlan, turnoff: F64) -> Scene {
+  Scene {
+    road,
+    turnoff: Turnoff { at: turnoff },
+    landmark: Landmark { height: 8, required_pixels: 20 },
+    sites: [Site { name: "Lawn", at: turnoff, offset: 12 }],
+  }
+}
 
 pub fn between(edit rng: random.Rng, low: F64, high: F64) -> F64 { low + (high - low) * rng.float() }
 
