@@ -1,0 +1,184 @@
+// The land around the road. It follows the road's own ups and downs, with the scene's hills on top,
+// and is cut away or banked up to meet the road.
+import math { pi }
+import shading { srgb }
+import vectors { vec2 }
+import ./canvas { Surface }
+import ./mesh { Point, Triangle }
+import ./road { Road, Spot }
+import ./scene { Hill }
+
+type MapPoint = vectors.Vec2<F64>
+
+// The longest side of a triangle beside the road. The verge is as wide, so that no triangle that
+// lies under the road has a corner up on a bank.
+const finest = 4.0
+
+// How fast triangles grow with distance. Above 0.8, neighbors could split unevenly and leave
+// cracks.
+const coarsening = 0.2
+
+const roadbed_depth = 0.15
+const bank_slope = 0.7
+
+data Mound { center: MapPoint, height: F64, radius: F64 }
+
+fn Mound.height_at(self, place: MapPoint) -> F64 {
+  out = (place - @center).length() / @radius
+  if out < 1 { @height * (1 + (pi * out).cos()) / 2 } else { 0 }
+}
+
+pub type Ground { spots: List<Spot>, verge: F64, mounds: List<Mound> }
+
+pub fn Ground.new(route: Road, hills: [Hill]) -> Ground {
+  mounds = hills.map(hill => Mound {
+    center: route.spot(hill.at).beside(hill.offset).xy(),
+    height: hill.height,
+    radius: hill.radius,
+  })
+
+  Ground { spots: route.spots(finest), verge: route.width / 2 + finest, mounds }
+}
+
+// The land's height as if no road had been graded through it.
+fn Ground.natural_height(self, place: MapPoint) -> F64 {
+  var total = 0.0, weights = 0.0
+  for spot in @spots {
+    squared = 1 + (place - spot.position.xy()).length_squared()
+    weight = 1 / (squared * squared * squared)
+    total += weight * spot.position.z
+    weights += weight
+  }
+
+  var tallest = 0.0
+  for mound in @mounds { tallest = max(tallest, mound.height_at(place)) }
+  total / weights + tallest
+}
+
+// The road's closest point each time that it comes toward `place` and leaves again.
+fn Ground.passes(self, place: MapPoint) -> List<Point> {
+  var found = List<Point>(), previous = @spots[0].position, was_ahead = 0.0
+  for index, spot in @spots {
+    ahead = (place - spot.position.xy()).dot(spot.ahead)
+    if ahead < 0 and was_ahead >= 0 {
+      found.push(previous.mix(spot.position, was_ahead / (was_ahead - ahead)))
+    }
+
+    if ahead >= 0 and index == @spots.size - 1 { found.push(spot.position) }
+    previous = spot.position
+    was_ahead = ahead
+  }
+
+  found
+}
+
+// Where two parts of the road disagree, the lower one wins, so that neither is buried.
+fn Ground.corner_at(self, place: MapPoint) -> Point {
+  var floor = -F64.infinity(), ceiling = F64.infinity()
+  for closest in @passes(place) {
+    slack = max((place - closest.xy()).length() - @verge, 0) * bank_slope
+    floor = max(floor, closest.z - slack)
+    ceiling = min(ceiling, closest.z + slack)
+  }
+
+  Point.of(place, min(max(@natural_height(place), floor), ceiling) - roadbed_depth)
+}
+
+// The longest side that a triangle may have here.
+fn Ground.grain_at(self, place: MapPoint) -> F64 {
+  var squared = F64.infinity()
+  for spot in @spots {
+    to_spot = (place - spot.position.xy()).length_squared()
+    if to_spot < squared { squared = to_spot }
+  }
+
+  var grain = finest + coarsening * max(squared.sqrt() - @verge, 0)
+  for mound in @mounds {
+    outside = max((place - mound.center).length() - mound.radius, 0)
+    grain = min(grain, mound.radius / 8 + coarsening * outside)
+  }
+
+  grain
+}
+
+// On the map, it's half of a square, with its right angle at `apex`. The corners go
+// counterclockwise.
+data Patch { apex: Point, first: Point, second: Point }
+
+// Two patches, which reach a kilometer past anything that a scene can hold. They don't depend on
+// the sites, so that adding one can't change another's result.
+fn Ground.whole(self) -> (Patch, Patch) {
+  var low = @spots[0].position.xy(), high = @spots[0].position.xy()
+  for spot in @spots {
+    low = low.min(spot.position.xy())
+    high = high.max(spot.position.xy())
+  }
+
+  // With whole numbers and a power of two, every halving is exact.
+  needed = (high - low).max_abs_component() / 2 + scene.max_offset + scene.max_hill_radius + 1000
+  reach = needed.log2().ceil().exp2()
+  middle = low.mix(high, 0.5).map(F64.round)
+  south_west = @corner_at(middle + vec2(-reach, -reach))
+  north_east = @corner_at(middle + vec2(reach, reach))
+  (
+    Patch { apex: @corner_at(middle + vec2(reach, -reach)), first: north_east, second: south_west },
+    Patch { apex: @corner_at(middle + vec2(-reach, reach)), first: south_west, second: north_east },
+  )
+}
+
+// Returns none if the patch is small enough already.
+fn Ground.halves(self, patch: Patch) -> (Patch, Patch)? {
+  middle = (patch.first.xy() + patch.second.xy()) * 0.5
+  if (patch.first - patch.second).xy().length() <= @grain_at(middle) { return none }
+  apex = @corner_at(middle)
+  (
+    Patch { apex, first: patch.apex, second: patch.first },
+    Patch { apex, first: patch.second, second: patch.apex },
+  )
+}
+
+// The share that each corner has in `place`. One is negative if that's outside the patch.
+fn Patch.weights(self, place: MapPoint) -> Point {
+  (a, b, c) = (@apex.xy() - place, @first.xy() - place, @second.xy() - place)
+  vectors.vec3(b.cross(c), c.cross(a), a.cross(b)) * (1 / (b - a).cross(c - a))
+}
+
+fn holder_of(place: MapPoint, pair: (Patch, Patch)) -> Patch {
+  weights = pair.0.weights(place)
+  if weights.x >= -1e-9 and weights.y >= -1e-9 and weights.z >= -1e-9 { pair.0 } else { pair.1 }
+}
+
+// The point on the ground, as it's drawn, that's directly below or above `point`.
+pub fn Ground.under(self, point: Point) -> Point {
+  place = point.xy()
+  var patch = holder_of(place, @whole())
+  while @halves(patch) is some(pair) { patch = holder_of(place, pair) }
+  Point.of(
+    place,
+    patch.weights(place).dot(vectors.vec3(patch.apex.z, patch.first.z, patch.second.z)),
+  )
+}
+
+fn grass_at(point: Point) -> Surface {
+  place = point.xy().to_f32()
+  dryness = 0.7 * shading.noise(place * 0.012) + 0.3 * shading.noise(place * 0.11)
+  Surface { color: srgb(0x4f8a3a).mix(srgb(0xa3b354), shading.smoothstep(0.25, 0.8, dryness)) }
+}
+
+fn Ground.add_triangles(self, patch: Patch, edit triangles: List<Triangle>) {
+  if @halves(patch) is some((one, other)) {
+    @add_triangles(one, edit triangles)
+    @add_triangles(other, edit triangles)
+  } else {
+    grass = grass_at((patch.apex + patch.first + patch.second) * (1.0 / 3))
+    triangles.push(mesh.triangle(patch.apex, patch.first, patch.second, grass))
+  }
+}
+
+pub fn Ground.triangles(self) -> List<Triangle> {
+  var triangles = List<Triangle>()
+  (one, other) = @whole()
+  @add_triangles(one, edit triangles)
+  @add_triangles(other, edit triangles)
+  triangles
+}

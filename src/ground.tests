@@ -1,0 +1,58 @@
+import random
+import vectors { vec3 }
+import ./samples { plan_of, stretch }
+
+fn Ground.height_at(self, x: F64, y: F64) -> F64 { @under(vec3(x, y, 0)).z + roadbed_depth }
+
+test "a hill is as tall as described, and the road is cut through it" {
+  land =
+    Ground(Road(plan_of([stretch(400)])), [Hill { at: 200, offset: 60, height: 20, radius: 100 }])
+  expect land.height_at(200, -60).is_near(20, 0.2)
+  expect land.height_at(200, -3).is_near(0, 1e-9)
+  expect land.height_at(200, 60).is_near(0, 1e-9)
+}
+
+test "a crest in the road runs out to both sides as a ridge" {
+  land = Ground(Road(plan_of([stretch(200, rise: 10), stretch(200, rise: -10)])), [])
+  expect land.height_at(200, 40) > 9 and land.height_at(200, -40) > 9
+  expect land.height_at(390, 40) < 2
+}
+
+test "the ground never buries the driver, even where the road crosses itself" (seed: u16) {
+  var rng = random.new(u64(seed))
+  route = Road(samples.wild_plan(edit rng))
+  land = Ground(route, [Hill { at: route.length / 2, offset: 0, height: 50, radius: 60 }])
+  for _ in 0..10 {
+    lane = route.spot(route.length * rng.float()).beside(samples.between(edit rng, -1.75, 1.75))
+    expect land.under(lane).z < lane.z + 0.5  // This is the lowest eye that a scene allows.
+  }
+}
+
+test "the ground has no cracks to see through" {
+  route = Road(plan_of([stretch(90, turn: 70, rise: 9), stretch(60, turn: -120, rise: -12)]))
+  land = Ground(route, [Hill { at: 40, offset: -300, height: 9, radius: 20 }])
+  var edges = Set<List<Text>>()
+  for piece in land.triangles() {
+    for (from, to) in [(piece.a, piece.b), (piece.b, piece.c), (piece.c, piece.a)] {
+      edges.add(["{from}", "{to}"])
+    }
+  }
+
+  // Each edge is also a neighbor's, the other way around, unless it's on the rim.
+  for piece in land.triangles() {
+    for (from, to) in [(piece.a, piece.b), (piece.b, piece.c), (piece.c, piece.a)] {
+      is_on_rim = from.mix(to, 0.5).xy().max_abs_component() > 4000
+      expect is_on_rim or edges.has(["{to}", "{from}"])
+    }
+  }
+}
+
+test "things stand on the ground that's drawn" {
+  land = Ground(Road(plan_of([stretch(80, turn: 40, rise: 9)])), [
+    Hill { at: 40, offset: 50, height: 9, radius: 40 },
+  ])
+  for piece in land.triangles() {
+    inside = piece.a * 0.5 + piece.b * 0.3 + piece.c * 0.2
+    expect land.under(inside).z.is_near(inside.z, 1e-6)
+  }
+}
