@@ -65,7 +65,7 @@ pub data Trees {
   offset: Offset,
   height: Extent = 12,
   kind: TreeKind = :pine,
-  until: F64?,
+  until: F64? = none,
   spacing: Extent = 8,
 } where (until else at) >= at, "has its `until` before its `at`"
 

@@ -1,0 +1,86 @@
+// Drives past every site in both directions, and ranks the sites by what was seen.
+import parallel
+import ./drive { Direction, Drive }
+import ./ranking { Score }
+import ./scene { Scene, Site }
+import ./sightings { Span }
+import ./world { Statue, World }
+
+// One trip past one site. `pixels` has the lobster's count in each frame.
+pub type Trip {
+  pub readonly drive: Drive,
+  pub readonly pixels: List<Size>,
+  pub readonly required: Int,
+  pub readonly warning: Span,
+}
+  claim @pixels.size == @drive.places.size
+  // The warning is an unbroken sighting before the turnoff, and there's no longer one.
+  claim @warning.end <= @drive.turnoff
+  claim sightings.is_unbroken(@pixels, @required, @warning.start, @warning.end)
+  claim every start in 0..=@drive.turnoff, end in start..=@drive.turnoff {
+    if sightings.is_unbroken(@pixels, @required, start, end) { end - start <= @warning.frames() }
+  }
+
+pub fn Trip.new(take drive: Drive, take pixels: List<Size>, required: Int) -> Trip {
+  require pixels.size == drive.places.size
+
+  warning = sightings.longest_before(pixels, required, drive.turnoff)
+  Trip { drive, pixels, required, warning }
+}
+
+pub fn Trip.sightings_in_time(self) -> List<Span> {
+  sightings.find_all(@pixels, @required, Span { start: 0, end: @drive.turnoff })
+}
+
+pub fn Trip.late_sightings(self) -> List<Span> {
+  sightings.find_all(@pixels, @required, Span { start: @drive.turnoff, end: @pixels.size })
+}
+
+pub data Finding { site: Site, outbound: Trip, inbound: Trip }
+
+pub fn Finding.score(self) -> Score {
+  Score { outbound: @outbound.warning.frames(), inbound: @inbound.warning.frames() }
+}
+
+fn drive_past(statue: Statue, direction: Direction, described: Scene, built: World) -> Trip {
+  claim result.required == described.landmark.required_pixels
+
+  course = Drive(described, direction)
+  pixels = parallel.filled_by(course.places.size, frame => {
+    built.count_pixels(statue, course.camera_at(frame, described, built.route))
+  })
+
+  Trip(course, pixels, described.landmark.required_pixels)
+}
+
+// Only one lobster will be built, so the other sites stand empty meanwhile.
+fn try_site(site: Site, described: Scene, built: World) -> Finding {
+  statue = built.statue_at(site, described.landmark.height)
+  Finding {
+    site,
+    outbound: drive_past(statue, :outbound, described, built),
+    inbound: drive_past(statue, :inbound, described, built),
+  }
+}
+
+// Returns a finding for each site, best first.
+pub fn run(described: Scene, built: World) -> List<Finding> {
+  // Every site is listed, and none twice.
+  claim result.size == described.sites.size
+  claim every site in described.sites {
+    any finding in result { identical(finding.site, site) }
+  }
+
+  // No site is ranked below one with a shorter warning.
+  claim every higher in 0..result.size, lower in higher..result.size {
+    result[higher].score().warning() >= result[lower].score().warning()
+  }
+
+  claim every finding in result {
+    finding.outbound.required == described.landmark.required_pixels
+      and finding.inbound.required == described.landmark.required_pixels
+  }
+
+  findings = described.sites.map(site => try_site(site, described, built))
+  ranking.rank(findings.map(finding => finding.score())).map(index => findings[index])
+}

@@ -1,0 +1,41 @@
+import ./samples { plan_of, scene_of, stretch }
+import ./scene { Barn, View }
+
+// The road crests at 150 m, and the turnoff is 100 m beyond that.
+fn over_the_hill(sites: [Site]) -> List<Finding> {
+  plan = plan_of([stretch(150, rise: 12), stretch(150, rise: -12)])
+  described = Scene { ..scene_of(plan, 250), sites, view: View { width: 320, height: 180 } }
+  run(described, World(described))
+}
+
+const behind = Site { name: "Behind the hill", at: 255, offset: 8 }
+const on_top = Site { name: "On top", at: 150, offset: 8 }
+
+test "a site on the crest beats one that's hidden behind it" {
+  findings = over_the_hill([behind, on_top])
+  expect findings.map(finding => finding.site) == [on_top, behind]
+  expect findings[0].outbound.warning.start < 20 and findings[1].outbound.warning.start > 60
+}
+
+test "a site that's only seen after the turnoff earns nothing for it" {
+  inbound = over_the_hill([Site { name: "Far side", at: 20, offset: 8 }])[0].inbound
+  expect inbound.warning.frames() == 0 and inbound.sightings_in_time().is_empty()
+  expect inbound.late_sightings().sum(span => span.frames()) > 30
+}
+
+test "another site in the line of sight changes nothing" {
+  in_the_way = Site { name: "In the way", at: 140, offset: 7.5, lift: 1 }
+  together = over_the_hill([in_the_way, on_top]).filter(finding => finding.site == on_top)
+  expect together == over_the_hill([on_top])
+}
+
+test "a barn that blocks the view for a while splits a sighting in two" {
+  var described = scene_of(plan_of([stretch(300)]), 300)
+  described.sites[0].offset = 40
+  expect run(described, World(described))[0].outbound.sightings_in_time().size == 1
+
+  described.barns = [Barn { at: 150, offset: 14, length: 20, width: 6 }]
+  trip = run(described, World(described))[0].outbound
+  [first, second] = trip.sightings_in_time() else panic("expected two sightings")
+  expect first.frames() < second.frames() and trip.warning == second
+}

@@ -1,0 +1,83 @@
+import random
+import ./drive { Direction, Drive }
+import ./samples { between, plan_of, scene_of, stretch }
+import ./scene { Barn, Hill, View }
+
+// The lobster stands 200 m along, and 12 m to the right.
+fn open_road() -> Scene { scene_of(plan_of([stretch(300)]), 200) }
+
+// What an outbound driver sees of the first site in this frame.
+fn pixels_at(described: Scene, frame: Size) -> Size {
+  built = World(described)
+  statue = built.statue_at(described.sites[0], described.landmark.height)
+  built.count_pixels(statue, Drive(described, :outbound).camera_at(frame, described, built.route))
+}
+
+test "the lobster grows as the driver nears it, and is gone once it's passed" {
+  (far, near) = (pixels_at(open_road(), 50), pixels_at(open_road(), 75))
+  expect far > 0 and F64(near).is_near(4 * F64(far), 0.4 * F64(far))
+  expect pixels_at(open_road(), 110) == 0
+}
+
+test "a barn, a tree or a hill hides the lobster from in front, and not from behind" {
+  var clear = open_road()
+  clear.sites[0].offset = 40
+  unhidden = pixels_at(clear, 0)
+  expect unhidden > 0
+
+  // Both places are on the line from the driver through the lobster.
+  for (at, offset, expected) in [(150.0, 30.4, 0), (250.0, 49.6, unhidden)] {
+    expect pixels_at(Scene { ..clear, barns: [Barn { at, offset }] }, 0) == expected
+    hill = Hill { at, offset, height: 20, radius: 25 }
+    expect pixels_at(Scene { ..clear, hills: [hill] }, 0) == expected
+    pines = [3.0, 8.0, 20.0].flat_map(height => [-1.5, -0.75, 0.0, 0.75, 1.5].map(aside => Trees {
+      at,
+      offset: offset + aside,
+      height,
+    }))
+
+    expect pixels_at(Scene { ..clear, trees: pines }, 0) == expected
+  }
+}
+
+test "a crest hides the lobster until the driver comes over it, unless it's on a tall post" {
+  var described = scene_of(plan_of([stretch(150, rise: 12), stretch(150, rise: -12)]), 280)
+  expect pixels_at(described, 30) == 0 and pixels_at(described, 75) > 100
+  described.sites[0].lift = 30
+  expect pixels_at(described, 30) > 50
+}
+
+test "a row has a tree at each end" {
+  expect places_of(Trees { at: 10, offset: 9, until: 30.0, spacing: 10 }) == [10.0, 20.0, 30.0]
+  expect places_of(Trees { at: 10, offset: 9 }) == [10.0]
+}
+
+fn wild_scene(edit rng: random.Rng) -> Scene {
+  plan = samples.wild_plan(edit rng)
+  length = plan.length()
+  Scene {
+    ..scene_of(plan, length * rng.float()),
+    trees: [Trees { at: 0, until: length, offset: between(edit rng, 5, 9), spacing: 25 }],
+    barns: [Barn { at: length * rng.float(), offset: -14 }],
+    view: View { width: 64, height: 36, field_of_view: between(edit rng, 40, 140) },
+  }
+}
+
+type FewScenes = Int where 0 <= it < 30
+
+test "the count is that of the whole view, and more scenery never raises it" (
+  seed: FewScenes,
+  direction: Direction,
+) {
+  var rng = random.new(u64(seed))
+  described = wild_scene(edit rng)
+  (built, bare) = (World(described), World(Scene { ..described, trees: [], barns: [] }))
+  statue = built.statue_at(described.sites[0], 8)
+  trip = Drive(described, direction)
+  for frame in 0..trip.places.size by 5 {
+    driver = trip.camera_at(frame, described, built.route)
+    pixels = built.count_pixels(statue, driver)
+    expect pixels == built.render(statue, driver, driver.view).landmark_pixels()
+    expect pixels <= bare.count_pixels(statue, driver)
+  }
+}
