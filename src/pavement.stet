@@ -36,7 +36,9 @@ pub fn surface(route: Road) -> List<Triangle> {
     center = if index % 3 == 0 { yellow_paint } else { asphalt }
     colors: [Rgb; 7] = [gravel, white_paint, asphalt, center, asphalt, white_paint, gravel]
     for strip, color in colors {
-      triangles += mesh.quad(near[strip], near[strip + 1], far[strip + 1], far[strip], Surface { color })
+      triangles += mesh.quad(near[strip], near[strip + 1], far[strip + 1], far[strip], Surface {
+        color,
+      })
     }
   }
 

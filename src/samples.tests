@@ -19,7 +19,9 @@ pub fn scene_of(road: RoadPlan, turnoff: F64) -> Scene {
   }
 }
 
-pub fn between(edit rng: random.Rng, low: F64, high: F64) -> F64 { low + (high - low) * rng.float() }
+pub fn between(edit rng: random.Rng, low: F64, high: F64) -> F64 {
+  low + (high - low) * rng.float()
+}
 
 // A few stretches, which may be as short, steep and tight as a scene allows.
 pub fn wild_plan(edit rng: random.Rng) -> RoadPlan {

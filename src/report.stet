@@ -1,0 +1,73 @@
+// The tables that the owner reads.
+import unicode
+import ./scene { FrameRate, Scene }
+import ./sightings { Span }
+import ./survey { Finding, Trip }
+
+// A number of frames in seconds, with enough places to tell one frame from the next.
+pub fn seconds(frames: Int, rate: FrameRate) -> Text {
+  (F64(frames) / F64(rate)).to_fixed(if 10 % rate == 0 { 1 } else { 2 })
+}
+
+fn is_noticed(frames: Size, described: Scene) -> Bool {
+  F64(frames) / F64(described.view.frames_per_second) >= described.landmark.seconds_to_notice
+}
+
+fn ranking_table(findings: [Finding], described: Scene) -> Text {
+  var rows: List<List<Text>> = [["Rank", "Site", "Warning", "Outbound", "Inbound"]]
+  for index, finding in findings {
+    score = finding.score()
+    var row: List<Text> = ["{index + 1}", finding.site.name]
+    for frames in [score.warning(), score.outbound, score.inbound] {
+      row.push("{seconds(frames, described.view.frames_per_second)} s")
+    }
+
+    if score.warning() == 0 {
+      row.push("not seen before the turnoff")
+    } else if not is_noticed(score.warning(), described) {
+      row.push("too brief to notice")
+    }
+
+    rows.push(row)
+  }
+
+  unicode.format_table(rows, [:right, :left, :right, :right, :right])
+}
+
+fn verdict(span: Span, trip: Trip, described: Scene) -> Text {
+  if span.start >= trip.drive.turnoff { return "too late" }
+  var words: Text = if is_noticed(span.frames(), described) { "noticed" } else { "too brief" }
+  if span == trip.warning { words += ", longest" }
+
+  // The real sighting may begin earlier, on road that the scene leaves out.
+  if span.start == 0 { words += ", in view from the start" }
+  words
+}
+
+fn sightings_table(findings: [Finding], described: Scene) -> Text {
+  rate = described.view.frames_per_second
+  var rows: List<List<Text>> = [["Site", "Direction", "Appears", "Vanishes", "Lasts"]]
+  for finding in findings {
+    for trip in [finding.outbound, finding.inbound] {
+      names: List<Text> = [finding.site.name, trip.drive.direction.name]
+      spans = trip.sightings_in_time() + trip.late_sightings()
+      if spans.is_empty() { rows.push(names + ["-", "-", "-", "never seen"]) }
+      for span in spans {
+        times = [trip.drive.turnoff - span.start, trip.drive.turnoff - span.end, span.frames()]
+        rows.push(
+          names + times.map(frames => seconds(frames, rate)) + [verdict(span, trip, described)]
+        )
+      }
+    }
+  }
+
+  unicode.format_table(rows, [:left, :left, :right, :right, :right])
+}
+
+pub fn tables(findings: [Finding], described: Scene) -> Text {
+  required = described.landmark.required_pixels.with_noun("pixel", "pixels")
+  "Longest unbroken sighting of at least {required} before the turnoff\n\n"
+    + ranking_table(findings, described)
+    + "\nEvery sighting, in seconds before the turnoff\n\n"
+    + sightings_table(findings, described)
+}
