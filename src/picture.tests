@@ -1,0 +1,23 @@
+import ./drive { Drive }
+import ./samples { plan_of, scene_of, stretch }
+import ./world { World }
+
+test "a PPM has its header, and then three bytes for each pixel" {
+  picture = Picture { width: 2, height: 1, pixels: [pixel_of(srgb(0x414243)), [100, 101, 102]] }
+  expect picture.to_ppm() == "P6\n2 1\n255\nABCdef".bytes
+}
+
+test "the sky is blue, the road is gray, and the red pixels are the ones that were counted" {
+  described = scene_of(plan_of([stretch(300)]), 200)
+  built = World(described)
+  statue = built.statue_at(described.sites[0], 8)
+  driver = Drive(described, :outbound).camera_at(70, described, built.route)
+  pixels = of_view(built.render(statue, driver, driver.view), driver).pixels
+
+  (sky, road) = (pixels[320], pixels[359 * 640 + 320])
+  expect sky[2] > 200 and sky[2] >= sky[0] and road.all(level => 70 < level < 110)
+
+  // The lobster's dark eyes are its least red part, and still redder than the yellow center line.
+  expect pixels.count(pixel => F64(pixel[0]) > 1.5 * F64(pixel[1]))
+    == built.count_pixels(statue, driver)
+}
