@@ -1,5 +1,5 @@
 // These tests run the real main on a simulated machine.
-import server/scenarios { CommandResult, run_command, write_file }
+import server/scenarios { CommandResult, read_file, read_file_bytes, run_command, write_file }
 
 // The trip takes 5 seconds, with the turnoff 3 seconds from the start. "Shed" is inside a barn.
 const small_scene = """
@@ -39,16 +39,73 @@ fn refused(message: Str) -> CommandResult {
   CommandResult { exit_code: 2, stderr: "over-the-hill: {message}\n" }
 }
 
-test "it prints the tables" with scenarios {
+// The numbers of the frames that are in out/.
+fn saved(direction: Str) -> List<Int> {
+  List
+    .filled_by(20, frame => frame)
+    .filter(frame => read_file_bytes("out/{direction}-{frame.zero_pad(5)}.ppm") is not none)
+}
+
+test "it prints and saves the tables, with a frame for each second" with scenarios {
   with_tool(() => {
-    expect run_command("scene.json") == CommandResult { stdout: small_tables }
+    expect run_command("scene.json out") == CommandResult { stdout: small_tables }
+    expect read_file("out/warnings.txt") == small_tables
+    expect saved("outbound") == [0, 2, 4, 5, 6, 8] and saved("inbound") == [0, 2, 4, 6, 8]
   })
 }
 
-test "a scene that's missing or wrong is refused" with scenarios {
+test "the frames are the best site's" with scenarios {
   with_tool(() => {
-    expect run_command("x") == refused(`"x": no such file or folder`)
+    alone = small_scene.replace(`{"name": "Shed", "at": 50, "offset": -15}, `, "")
+    write_file("lawn.json", alone)
+    write_file("shed.json", alone.replace(`85, "offset": 7`, `50, "offset": -15`))
+    for name in ["scene", "lawn", "shed"] {
+      expect run_command("{name}.json {name}").exit_code == 0
+    }
+
+    shown = read_file_bytes("scene/outbound-00000.ppm")
+    expect shown == read_file_bytes("lawn/outbound-00000.ppm")
+    expect shown != read_file_bytes("shed/outbound-00000.ppm")
+  })
+}
+
+test "a second run replaces the first one's frames, and nothing else" with scenarios {
+  with_tool(() => {
+    expect run_command("scene.json out --every 1").exit_code == 0
+    expect saved("inbound").size == 10
+    write_file("out/inbound-favorite.ppm", "mine")
+    expect run_command("scene.json out --every 4").exit_code == 0
+    expect saved("inbound") == [0, 4, 8]
+    expect read_file("out/inbound-favorite.ppm") == "mine"
+  })
+}
+
+test "a scene that's missing or wrong is refused, and the last results stay" with scenarios {
+  with_tool(() => {
+    expect run_command("scene.json out").exit_code == 0
+    expect run_command("x out") == refused(`"x": no such file or folder`)
     write_file("far.json", small_scene.replace("85", "185"))
-    expect run_command("far.json") == refused(`"sites[1].at": must be from 0 to the road's 100 m`)
+    expect run_command("far.json out")
+      == refused(`"sites[1].at": must be from 0 to the road's 100 m`)
+    expect run_command("scene.json out --every 0").exit_code == 2
+    expect read_file("out/warnings.txt") == small_tables
+  })
+}
+
+test "the scene is never overwritten" with scenarios {
+  with_tool(() => {
+    write_file("warnings.txt", small_scene)
+    expect run_command("warnings.txt .")
+      == refused("the scene has an output's name, and would be overwritten")
+    expect read_file("warnings.txt") == small_scene
+  })
+}
+
+test "a frame that can't be saved fails the run, and leaves no table" with scenarios {
+  with_tool(() => {
+    expect run_command("scene.json out").exit_code == 0
+    write_file("out/inbound-00001.ppm/in-the-way", "")
+    expect run_command("scene.json out --every 1").exit_code == 3
+    expect read_file("out/warnings.txt") is none
   })
 }
