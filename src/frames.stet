@@ -1,4 +1,5 @@
 // Chooses, names and draws the frames that are saved.
+import ./caption
 import ./drive { Direction }
 import ./picture { Picture }
 import ./scene { Scene, Site }
@@ -39,5 +40,5 @@ pub fn draw(frame: Size, trip: Trip, site: Site, described: Scene, built: World)
     panic("a frame has to show the pixels that were counted for it")
   }
 
-  picture.of_view(view, driver)
+  caption.add_below(picture.of_view(view, driver), frame, trip, described.view.frames_per_second)
 }

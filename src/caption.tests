@@ -1,0 +1,35 @@
+import ./drive { Direction, Drive }
+
+fn sample_trip(direction: Direction) -> Trip {
+  course = Drive { direction, places: List.filled(8, 0.0), turnoff: 6 }
+  Trip(course, [30, 1, 456, 7890, 0, 0, 20, 0], 20)
+}
+
+test "the words give the time and the count" {
+  expect words_for(1, sample_trip(:inbound), 2) == "INBOUND   2.5 S TO TURNOFF   1 PIXEL   NOT SEEN"
+  expect words_for(6, sample_trip(:outbound), 2)
+    == "OUTBOUND   0.0 S PAST TURNOFF   20 PIXELS   SEEN"
+}
+
+test "every character of a caption has a glyph" {
+  words = words_for(each(0..8), sample_trip(each(Direction.all)), 2)
+  expect words.bytes.all(character => character == ' ' or glyph(character) != 0)
+}
+
+test "the timeline colors each frame by what it earned, and marks the present and the turnoff" {
+  view = Picture { width: 16, height: 1, pixels: List.filled(16, background) }
+  captioned = add_below(view, 4, sample_trip(:outbound), 2)
+  timeline = captioned.pixels[13 * 16..14 * 16]
+  outcomes: List<Outcome> = [
+    :shorter,
+    :unseen,
+    :longest,
+    :longest,
+    :unseen,
+    :unseen,
+    :too_late,
+    :unseen,
+  ]
+  for frame, outcome in outcomes { expect timeline[2 * frame + 1] == outcome.color }
+  expect timeline[8] == ink and timeline[12] == turnoff_color and captioned.height == 19
+}
