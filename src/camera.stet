@@ -64,9 +64,18 @@ fn covered(positions: Point, first: Size, end: Size) -> (Size, Size) {
   (from, ((high + margin).floor() + 1).to_int_clamped(from, end))
 }
 
+// Whether the placed corners are all beyond the same side of the window, with a pixel to spare.
+fn is_off_to_one_side(window: Window, corners: [Point; 3]) -> Bool {
+  corners.all(corner => corner.x < F64(window.left - 1) * corner.z)
+    or corners.all(corner => corner.x > F64(window.right) * corner.z)
+    or corners.all(corner => corner.y < F64(window.top - 1) * corner.z)
+    or corners.all(corner => corner.y > F64(window.bottom) * corner.z)
+}
+
 // A part of `window` that holds every pixel that the placed corners could cover.
 fn bounds_in(window: Window, a: Point, b: Point, c: Point) -> Window? {
   if a.z <= 0 and b.z <= 0 and c.z <= 0 { return none }
+  if is_off_to_one_side(window, [a, b, c]) { return none }
   if a.z <= 0 or b.z <= 0 or c.z <= 0 { return window }
   (left, right) = covered(vec3(a.x / a.z, b.x / b.z, c.x / c.z), window.left, window.right)
   (top, bottom) = covered(vec3(a.y / a.z, b.y / b.z, c.y / c.z), window.top, window.bottom)
