@@ -32,7 +32,6 @@ fn read_scene(path: Path) -> Scene {
 // An earlier run's frames may be of another site, so they can't stay. Its table goes first, and the
 // new one is saved last, so that a folder with a table is complete.
 fn clear_earlier_run(out: Path, scene_path: Path) {
-  io.make_folders(out)
   names = io.list_names(out)
   earlier =
     names.filter(name => name == table_name) + names.filter(name => frames.is_file_name(name))
@@ -60,9 +59,12 @@ fn run(options: Options) {
   findings = survey.run(described, built)
   tables = report.tables(findings, described)
 
-  clear_earlier_run(options.out.path(), options.scene.path())
+  out = options.out.path()
+  io.make_folders(out)
+  _lock = io.lock("{out}/")  // Two runs at once would mix their frames.
+  clear_earlier_run(out, options.scene.path())
   save_frames(findings[0], described, built, options)
-  io.save("{options.out.path()}/{table_name}", tables)
+  io.save("{out}/{table_name}", tables)
   io.write_stdout(tables)
 }
 

@@ -1,5 +1,7 @@
 // These tests run the real main on a simulated machine.
-import server/scenarios { CommandResult, read_file, read_file_bytes, run_command, write_file }
+import server/scenarios {
+  CommandResult, read_file, read_file_bytes, run_command, start_command, write_file,
+}
 
 // The trip takes 5 seconds, with the turnoff 3 seconds from the start. "Shed" is inside a barn.
 const small_scene = """
@@ -107,5 +109,14 @@ test "a frame that can't be saved fails the run, and leaves no table" with scena
     write_file("out/inbound-00001.ppm/in-the-way", "")
     expect run_command("scene.json out --every 1").exit_code == 3
     expect read_file("out/warnings.txt") is none
+  })
+}
+
+test "two runs at once leave the frames of just one" with scenarios {
+  with_tool(() => {
+    one = start_command("scene.json out --every 3")
+    other = start_command("scene.json out --every 4")
+    expect one.wait_for_exit(1m) == 0 and other.wait_for_exit(1m) == 0
+    expect saved("inbound") == [0, 1, 4, 7] or saved("inbound") == [0, 4, 8]
   })
 }
