@@ -106,7 +106,16 @@ pub type Canvas {
 pub fn paint(take shapes: List<Shape>, window: Window) -> Canvas {
   claim identical(result.shapes, old shapes) and result.window == window
 
-  rows = List.filled_by(window.height(), line => paint_row(shapes, window, window.top + line))
+  var rows = List<List<Hit?>>()
+  for y in window.top..window.bottom {
+    invariant rows.size == y - window.top and every row in rows { row.size == window.width() }
+    invariant every line, row in rows, column, hit in row {
+      is_nearest(hit, shapes, window.left + column, window.top + line)
+    }
+
+    rows.push(paint_row(shapes, window, y))
+  }
+
   Canvas { window, shapes, rows }
 }
 

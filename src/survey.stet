@@ -18,7 +18,9 @@ pub type Trip {
   claim @warning.end <= @drive.turnoff
   claim sightings.is_unbroken(@pixels, @required, @warning.start, @warning.end)
   claim every start in 0..=@drive.turnoff, end in start..=@drive.turnoff {
-    if sightings.is_unbroken(@pixels, @required, start, end) { end - start <= @warning.frames() }
+    if sightings.is_unbroken(@pixels, @required, start, end) {
+      end - start <= @warning.end - @warning.start
+    }
   }
 
 pub fn Trip.new(take drive: Drive, take pixels: List<Size>, required: Int) -> Trip {
@@ -63,6 +65,11 @@ fn try_site(site: Site, described: Scene, built: World) -> Finding {
   }
 }
 
+spec fn longest_sighting(finding: Finding) -> Int {
+  (outbound, inbound) = (finding.outbound.warning, finding.inbound.warning)
+  max(outbound.end - outbound.start, inbound.end - inbound.start)
+}
+
 // Returns a finding for each site, best first.
 pub fn run(described: Scene, built: World) -> List<Finding> {
   // Every site is listed, and none twice.
@@ -73,7 +80,7 @@ pub fn run(described: Scene, built: World) -> List<Finding> {
 
   // No site is ranked below one with a shorter warning.
   claim every higher in 0..result.size, lower in higher..result.size {
-    result[higher].score().warning() >= result[lower].score().warning()
+    longest_sighting(result[higher]) >= longest_sighting(result[lower])
   }
 
   claim every finding in result {
