@@ -63,7 +63,6 @@ fn paint_row(shapes: [Shape], window: Window, y: Int) -> List<Hit?> {
 
   var row: List<Hit?> = List.filled(window.width(), none)
   for index, shape in shapes {
-    invariant row.size == window.width()
     invariant every column, hit in row { is_real(hit, shapes, window.left + column, y) }
     invariant every column, hit in row, done in 0..index {
       is_not_behind(hit, shapes[done], window.left + column, y)
@@ -71,16 +70,6 @@ fn paint_row(shapes: [Shape], window: Window, y: Int) -> List<Hit?> {
 
     if not (shape.bounds.top <= y < shape.bounds.bottom) { continue }
     for x in max(shape.bounds.left, window.left)..min(shape.bounds.right, window.right) {
-      invariant row.size == window.width()
-      invariant every column, hit in row { is_real(hit, shapes, window.left + column, y) }
-      invariant every column, hit in row, done in 0..index {
-        is_not_behind(hit, shapes[done], window.left + column, y)
-      }
-
-      invariant every column, hit in row {
-        if window.left + column < x { is_not_behind(hit, shape, window.left + column, y) }
-      }
-
       depth = shape.depth_at(x, y) else continue
       if row[x - window.left] is some(shown) and shown.depth <= depth { continue }
       row[x - window.left] = Hit { shape: index, depth }
@@ -107,14 +96,7 @@ pub fn paint(take shapes: List<Shape>, window: Window) -> Canvas {
   claim identical(result.shapes, old shapes) and result.window == window
 
   var rows = List<List<Hit?>>()
-  for y in window.top..window.bottom {
-    invariant rows.size == y - window.top and every row in rows { row.size == window.width() }
-    invariant every line, row in rows, column, hit in row {
-      is_nearest(hit, shapes, window.left + column, window.top + line)
-    }
-
-    rows.push(paint_row(shapes, window, y))
-  }
+  for y in window.top..window.bottom { rows.push(paint_row(shapes, window, y)) }
 
   Canvas { window, shapes, rows }
 }

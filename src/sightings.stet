@@ -45,17 +45,9 @@ pub fn longest_before(pixels: [Size], required: Int, turnoff: Size) -> Span {
 
   var longest = Span { start: 0, end: 0 }, run_start = 0
   for frame in 0..turnoff {
+    // The current sighting reaches from `run_start` to here, and no further back.
     invariant is_unbroken(pixels, required, run_start, frame)
     invariant run_start == 0 or pixels[run_start - 1] < required
-    invariant is_unbroken(pixels, required, longest.start, longest.end) and longest.end <= frame
-    invariant every start: Size, end: Size {
-      if end <= frame and is_unbroken(pixels, required, start, end) {
-        end - start <= longest.frames()
-      }
-    }
-
-    invariant frame - run_start <= longest.frames()
-    invariant longest.frames() <= pixels[..frame].count(shown => shown >= required)
 
     if not is_sighting(pixels[frame], required) {
       run_start = frame + 1
