@@ -23,6 +23,14 @@ expect_exit 0 "$PROGRAM" "$example" frames
 cmp out frames/warnings.txt
 expect_text out '1  Across the road'
 
+# A frame is a 640 by 360 view, with 36 rows of caption.
+first=$(ls frames/outbound-*.ppm | head -n 1)
+[ "$(head -n 2 "$first" | tr '\n' ' ')" = 'P6 640 396 ' ]
+[ "$(wc -c < "$first")" -eq $((15 + 640 * 396 * 3)) ]
+
+expect_exit 3 "$PROGRAM" "$example" frames/warnings.txt
+expect_text err "isn't a folder"
+
 expect_exit 2 "$PROGRAM" missing frames
 expect_text err 'no such file or folder'
 
