@@ -17,3 +17,25 @@
 5. Every site is ranked once, and never below a site with a shorter warning.
 6. The saved frames are the best site's, and show the very pixels that were counted.
 7. A site's result doesn't depend on which other sites are being considered.
+
+## Other rules
+- A frame stands for the time until the next one, and one frame falls exactly at the turnoff. That
+  frame is already too late, so a sighting that runs past the turnoff is listed in two parts.
+- Sites that tie in both directions keep the scene's order. If none is seen in time, the frames are
+  therefore the first site's. Of a trip's equally long sightings, the earlier is its longest.
+- Speed changes at once where stretches meet, and drivers don't slow down for the turnoff.
+- The driver looks the way the car points, so the lobster can vanish off the side of the view.
+- Only what's described is there. The stand has to be listed as a barn to hide anything, and a
+  sighting that's "in view from the start" might be longer if more road were described.
+- The land follows the road's heights out to both sides. Hills are added on top, where the taller
+  of two wins, and the road is cut through them. Where the road crosses itself, the upper part is a
+  bridge.
+- The lobster faces along the road at its site. Its post doesn't count, foliage is solid, and haze
+  hides nothing.
+- A site, tree or barn is refused if its `offset` puts it on the road at its own `at`. One that lands
+  on another part of a winding road is drawn there.
+- Unknown fields, repeated site names, and numbers outside the ranges in src/scene.stet are refused.
+  So are grades over 30%, bends on a radius under 15 m and offsets over 2 km.
+- A run removes the earlier warnings.txt and frames from its folder, and nothing else. It saves
+  warnings.txt last, so a folder that has one is complete. Runs that share a folder take turns.
+- The caption's words are cut off in a view that's under about 240 pixels wide.
