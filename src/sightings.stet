@@ -14,12 +14,42 @@ pub spec fn is_unbroken(pixels: [Size], required: Int, start: Int, end: Int) -> 
   0 <= start <= end <= pixels.size and every frame in start..end { pixels[frame] >= required }
 }
 
+// Whether these are all the sightings among the frames from `start` up to `end`, in order.
+pub spec fn is_full_list(
+  spans: [Span],
+  pixels: [Size],
+  required: Int,
+  start: Int,
+  end: Int,
+) -> Bool {
+  // Each one was really seen.
+  (every span in spans {
+    start <= span.start < span.end <= end and is_unbroken(pixels, required, span.start, span.end)
+  })
+    // A missed frame lies between any two, so none is listed twice or in pieces.
+    and (every later in 0..spans.size, earlier in 0..later {
+      spans[earlier].end < spans[later].start
+    })
+    // No frame that reaches the count is left out.
+    and every frame in start..end {
+      if 0 <= frame < pixels.size and pixels[frame] >= required {
+        any span in spans { span.start <= frame < span.end }
+      }
+    }
+}
+
 // Returns each unbroken sighting among the frames `within`, in order.
 pub fn find_all(pixels: [Size], required: Int, within: Span) -> List<Span> {
   require within.end <= pixels.size
+  claim is_full_list(result, pixels, required, within.start, within.end)
 
   var found = List<Span>(), start = within.start
   for frame in within.start..within.end {
+    // The current sighting reaches from `start` to here, and all before it have been found.
+    invariant within.start <= start and is_unbroken(pixels, required, start, frame)
+    invariant is_full_list(found, pixels, required, within.start, start)
+    invariant every span in found { span.end < start }
+
     if is_sighting(pixels[frame], required) { continue }
     if start < frame { found.push(Span { start, end: frame }) }
     start = frame + 1
@@ -36,7 +66,7 @@ pub fn longest_before(pixels: [Size], required: Int, turnoff: Size) -> Span {
   claim is_unbroken(pixels, required, result.start, result.end) and result.end <= turnoff
   claim every start: Size, end: Size {
     if end <= turnoff and is_unbroken(pixels, required, start, end) {
-      end - start <= result.frames()
+      end - start <= result.frames() and if end - start == result.frames() { result.start <= start }
     }
   }
 
@@ -65,4 +95,23 @@ pub proof fn later_sightings_earn_nothing(a: [Size], b: [Size], required: Int, t
   require every frame in 0..turnoff { a[frame] == b[frame] }
   claim longest_before(a, required, turnoff).frames()
     == longest_before(b, required, turnoff).frames()
+}
+
+// The list that the owner reads never disagrees with the ranking. It has the warning as one of its
+// sightings, and none that's longer.
+pub proof fn the_warning_is_listed(pixels: [Size], required: Int, turnoff: Size, spans: [Span]) {
+  require turnoff <= pixels.size and is_full_list(spans, pixels, required, 0, turnoff)
+
+  spec warning = longest_before(pixels, required, turnoff)
+
+  claim warning.frames() == 0 or spans.has(warning)
+  claim every span in spans { span.frames() <= warning.frames() }
+
+  // The sighting that has the warning's first frame can't end sooner, or be longer.
+  prove every span in spans {
+    if warning.frames() > 0 and span.start <= warning.start < span.end { span == warning }
+  } by {
+    prove span.end == turnoff or pixels[span.end] < required
+    prove span.end >= warning.end
+  }
 }

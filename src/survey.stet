@@ -31,10 +31,14 @@ pub fn Trip.new(take drive: Drive, take pixels: List<Size>, required: Int) -> Tr
 }
 
 pub fn Trip.sightings_in_time(self) -> List<Span> {
+  claim sightings.is_full_list(result, @pixels, @required, 0, @drive.turnoff)
+
   sightings.find_all(@pixels, @required, Span { start: 0, end: @drive.turnoff })
 }
 
 pub fn Trip.late_sightings(self) -> List<Span> {
+  claim sightings.is_full_list(result, @pixels, @required, @drive.turnoff, @pixels.size)
+
   sightings.find_all(@pixels, @required, Span { start: @drive.turnoff, end: @pixels.size })
 }
 
