@@ -11,6 +11,13 @@ pub fn Score.warning(self) -> Size {
 
 fn Score.tie_breaker(self) -> Size { min(@outbound, @inbound) }
 
+// Whether a site has to be ranked above another. It does if its better direction is longer, or if
+// that's a tie and it has more in both together.
+pub spec fn beats(one: Score, other: Score) -> Bool {
+  lead = max(one.outbound, one.inbound) - max(other.outbound, other.inbound)
+  lead > 0 or (lead == 0 and one.outbound + one.inbound > other.outbound + other.inbound)
+}
+
 // Returns the positions in `scores`, best first. Sites that tie in both directions keep their
 // order.
 pub fn rank(scores: [Score]) -> List<Int> {
@@ -21,6 +28,13 @@ pub fn rank(scores: [Score]) -> List<Int> {
   // No site is ranked below one with a shorter warning.
   claim every higher in 0..result.size, lower in higher..result.size {
     scores[result[higher]].warning() >= scores[result[lower]].warning()
+  }
+
+  // A site is only above another if it beats it, or ties with it and comes first in the scene.
+  claim every lower in 0..result.size, higher in 0..lower {
+    (above, below) = (result[higher], result[lower])
+    beats(scores[above], scores[below])
+      or (above < below and not beats(scores[below], scores[above]))
   }
 
   List

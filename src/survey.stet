@@ -45,6 +45,9 @@ pub fn Trip.late_sightings(self) -> List<Span> {
 pub data Finding { site: Site, outbound: Trip, inbound: Trip }
 
 pub fn Finding.score(self) -> Score {
+  claim result.outbound == @outbound.warning.end - @outbound.warning.start
+  claim result.inbound == @inbound.warning.end - @inbound.warning.start
+
   Score { outbound: @outbound.warning.frames(), inbound: @inbound.warning.frames() }
 }
 
@@ -85,6 +88,14 @@ pub fn run(described: Scene, built: World) -> List<Finding> {
   // No site is ranked below one with a shorter warning.
   claim every higher in 0..result.size, lower in higher..result.size {
     longest_sighting(result[higher]) >= longest_sighting(result[lower])
+  }
+
+  // Ties go by the other direction, and then by the scene's order.
+  claim every lower in 0..result.size, higher in 0..lower {
+    (above, below) = (result[higher], result[lower])
+    ranking.beats(above.score(), below.score())
+      or (appears_before(described.sites, above.site, below.site)
+        and not ranking.beats(below.score(), above.score()))
   }
 
   claim every finding in result {
