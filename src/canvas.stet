@@ -47,14 +47,40 @@ spec fn is_real(hit: Hit?, shapes: [Shape], x: Int, y: Int) -> Bool {
     and depth == shown.depth
 }
 
-// If `shape` covers the pixel, what's shown there is at least as near.
-spec fn is_not_behind(hit: Hit?, shape: Shape, x: Int, y: Int) -> Bool {
+// If `shape` covers the pixel, what's shown there is at least as near. To show in front of scenery,
+// the landmark has to be nearer.
+spec fn is_not_behind(hit: Hit?, shapes: [Shape], shape: Shape, x: Int, y: Int) -> Bool {
   some(depth) = shape.depth_at(x, y) else return true
-  hit is some(shown) and shown.depth <= depth
+  hit is some(shown)
+    and shown.shape < shapes.size
+    and shown.depth <= depth
+    and if shapes[shown.shape].surface.is_landmark and not shape.surface.is_landmark {
+      shown.depth < depth
+    }
 }
 
 spec fn is_nearest(hit: Hit?, shapes: [Shape], x: Int, y: Int) -> Bool {
-  is_real(hit, shapes, x, y) and every shape in shapes { is_not_behind(hit, shape, x, y) }
+  is_real(hit, shapes, x, y) and every shape in shapes { is_not_behind(hit, shapes, shape, x, y) }
+}
+
+// Whether some part of the landmark covers the pixel, and is nearer than all the scenery there.
+pub spec fn is_landmark_unhidden(shapes: [Shape], x: Int, y: Int) -> Bool {
+  any piece in shapes {
+    piece.surface.is_landmark
+      and piece.bounds.left <= x < piece.bounds.right
+      and piece.bounds.top <= y < piece.bounds.bottom
+      and piece.depth_at(x, y) is some(near)
+      and every other in shapes {
+        if not other.surface.is_landmark and other.depth_at(x, y) is some(far) { near < far }
+      }
+  }
+}
+
+// The number of such pixels in a window.
+pub spec fn unhidden_pixels(shapes: [Shape], window: Window) -> Int {
+  range_list(window.top, window.bottom).sum(y => {
+    range_list(window.left, window.right).count(x => is_landmark_unhidden(shapes, x, y))
+  })
 }
 
 fn paint_row(shapes: [Shape], window: Window, y: Int) -> List<Hit?> {
@@ -65,13 +91,19 @@ fn paint_row(shapes: [Shape], window: Window, y: Int) -> List<Hit?> {
   for index, shape in shapes {
     invariant every column, hit in row { is_real(hit, shapes, window.left + column, y) }
     invariant every column, hit in row, done in 0..index {
-      is_not_behind(hit, shapes[done], window.left + column, y)
+      is_not_behind(hit, shapes, shapes[done], window.left + column, y)
     }
 
     if not (shape.bounds.top <= y < shape.bounds.bottom) { continue }
     for x in max(shape.bounds.left, window.left)..min(shape.bounds.right, window.right) {
       depth = shape.depth_at(x, y) else continue
-      if row[x - window.left] is some(shown) and shown.depth <= depth { continue }
+      if row[x - window.left] is some(shown) and shown.depth <= depth {
+        wins_tie = shown.depth == depth
+          and shapes[shown.shape].surface.is_landmark
+          and not shape.surface.is_landmark
+        if not wins_tie { continue }
+      }
+
       row[x - window.left] = Hit { shape: index, depth }
     }
   }
@@ -91,7 +123,7 @@ pub type Canvas {
     is_nearest(hit, @shapes, @window.left + column, @window.top + line)
   }
 
-// Of two shapes that are exactly as near, the earlier one shows.
+// Where two shapes are exactly as near, scenery hides the landmark. Otherwise the earlier shows.
 pub fn paint(take shapes: List<Shape>, window: Window) -> Canvas {
   claim identical(result.shapes, old shapes) and result.window == window
 
@@ -106,7 +138,16 @@ pub fn Canvas.shows_landmark(self, hit: Hit?) -> Bool {
 }
 
 pub fn Canvas.landmark_pixels(self) -> Size {
+  claim result == unhidden_pixels(@shapes, @window)
+
   @rows.sum(row => row.count(hit => @shows_landmark(hit)))
+}
+
+// The landmark shows at every pixel where it's unhidden, and at no other.
+pub proof fn shows_just_unhidden_pixels(canvas: Canvas, line: Size, column: Size) {
+  require line < canvas.rows.size and column < canvas.rows[line].size
+  claim canvas.shows_landmark(canvas.rows[line][column])
+    == is_landmark_unhidden(canvas.shapes, canvas.window.left + column, canvas.window.top + line)
 }
 
 // A pixel never counts if some scenery there is in front of every part of the landmark.

@@ -23,8 +23,9 @@ test "a wall that's farther away, or behind the driver, hides nothing" {
   expect paint(shapes, strip).landmark_pixels() == 12
 }
 
-test "the earlier shape wins an exact tie" {
+test "scenery wins an exact tie, whichever is drawn first" {
   expect paint([wall(0, 10, 50), wall(2, 8, 50, is_landmark: true)], strip).landmark_pixels() == 0
+  expect paint([wall(2, 8, 50, is_landmark: true), wall(0, 10, 50)], strip).landmark_pixels() == 0
 }
 
 test "a landmark that overlaps itself is counted once, and only inside the window" {

@@ -54,7 +54,6 @@ pub fn World.statue_at(self, site: Site, height: F64) -> Statue {
   Statue { clusters: mesh.clusters(triangles + models.lobster(stance, height)) }
 }
 
-// The scenery goes first, so a pixel where it's exactly as near as the lobster doesn't count.
 pub fn World.render(self, statue: Statue, driver: Camera, window: Window) -> Canvas {
   canvas.paint(driver.project(@scenery, window) + driver.project(statue.clusters, window), window)
 }
