@@ -1,6 +1,7 @@
 import random
 import shading
 import ./canvas { Surface }
+import ./samples { depth_along }
 
 const landmark = Surface { color: shading.white, is_landmark: true }
 const origin: Point = vec3(0.0, 0.0, 0.0)
@@ -33,18 +34,20 @@ test "what's up and to the driver's left is up and to the left in the view" {
     == Window { left: 80, top: 30, right: 100, bottom: 50 }
 }
 
-// Where a ray meets the triangle's plane, if that's ahead and inside it.
-fn depth_along(ray: Point, eye: Point, triangle: Triangle) -> F64? {
-  normal = (triangle.b - triangle.a).cross(triangle.c - triangle.a)
-  depth = normal.dot(triangle.a - eye) / normal.dot(ray)
-  met = eye + ray * depth
-  sides = [(triangle.a, triangle.b), (triangle.b, triangle.c), (triangle.c, triangle.a)]
-  is_inside = sides.all(((from, to)) => (to - from).cross(met - from).dot(normal) >= 0)
-  if depth > 0 and is_inside { depth } else { none }
-}
-
 fn scatter(edit rng: random.Rng, reach: F64) -> Point {
   vec3(rng.float() - 0.5, rng.float() - 0.5, rng.float() - 0.5) * (2 * reach)
+}
+
+fn expect_rays_agree(camera: Camera, window: Window, clusters: [Cluster], triangles: [Triangle]) {
+  for line, row in canvas.paint(camera.project(clusters, window), window).rows {
+    for column, hit in row {
+      ray = camera.ray(window.left + column, window.top + line)
+      nearest =
+        triangles.filter_map(met => depth_along(ray, camera.eye, met)).min_by(depth => depth)
+      expect (hit is none) == (nearest is none)
+      if hit is some(shown) and nearest is some(depth) { expect shown.depth.is_near(depth, 1e-6) }
+    }
+  }
 }
 
 test "any window shows what a ray through each of its pixels meets first" (seed: u32) {
@@ -59,13 +62,26 @@ test "any window shows what a ray through each of its pixels meets first" (seed:
   (left, top) = (rng.below(16), rng.below(12))
   window = Window { left, top, right: rng.between(left, 16), bottom: rng.between(top, 12) }
   clusters = triangles.flat_map(alone => mesh.clusters([alone]))
-  for line, row in canvas.paint(camera.project(clusters, window), window).rows {
-    for column, hit in row {
-      ray = camera.ray(left + column, top + line)
-      nearest =
-        triangles.filter_map(met => depth_along(ray, camera.eye, met)).min_by(depth => depth)
-      expect (hit is none) == (nearest is none)
-      if hit is some(shown) and nearest is some(depth) { expect shown.depth.is_near(depth, 1e-6) }
+  expect_rays_agree(camera, window, clusters, triangles)
+}
+
+// Small triangles are bunched anywhere around the driver, so that clusters lie across the view's
+// edges, beside the driver and around the eye.
+test "passing over clusters loses no pixel" (seed: u32) {
+  var rng = random.new(u64(seed)), triangles = List<Triangle>(), clusters = List<Cluster>()
+  for _ in 0..12 {
+    (middle, spread) = (scatter(edit rng, 12), 6 * rng.float())
+    var bunch = List<Triangle>()
+    for _ in 0..4 {
+      center = middle + scatter(edit rng, spread)
+      (a, b, c) = (scatter(edit rng, 3), scatter(edit rng, 3), scatter(edit rng, 3))
+      bunch.push(mesh.triangle(center + a, center + b, center + c, landmark))
     }
+
+    clusters += mesh.clusters(bunch)
+    triangles += bunch
   }
+
+  camera = Camera(origin, scatter(edit rng, 1), 24, 16, 10 + 130 * rng.float())
+  expect_rays_agree(camera, camera.view, clusters, triangles)
 }

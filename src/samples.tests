@@ -1,5 +1,6 @@
 // Roads and scenes that several modules' tests share.
 import random
+import ./mesh { Point, Triangle }
 import ./scene { Landmark, RoadPlan, Scene, Site, Stretch, Turnoff }
 
 pub fn stretch(length: F64, turn: F64 = 0, rise: F64 = 0) -> Stretch {
@@ -33,4 +34,14 @@ pub fn wild_plan(edit rng: random.Rng) -> RoadPlan {
   }
 
   plan_of(stretches)
+}
+
+// Where a ray meets the triangle's plane, if that's ahead and inside it.
+pub fn depth_along(ray: Point, eye: Point, triangle: Triangle) -> F64? {
+  normal = (triangle.b - triangle.a).cross(triangle.c - triangle.a)
+  depth = normal.dot(triangle.a - eye) / normal.dot(ray)
+  met = eye + ray * depth
+  sides = [(triangle.a, triangle.b), (triangle.b, triangle.c), (triangle.c, triangle.a)]
+  is_inside = sides.all(((from, to)) => (to - from).cross(met - from).dot(normal) >= 0)
+  if depth > 0 and is_inside { depth } else { none }
 }

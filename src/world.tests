@@ -1,6 +1,7 @@
 import random
 import ./drive { Direction, Drive }
-import ./samples { between, plan_of, scene_of, stretch }
+import ./mesh { Point }
+import ./samples { between, depth_along, plan_of, scene_of, stretch }
 import ./scene { Barn, Hill, View }
 
 // The lobster stands 200 m along, and 12 m to the right.
@@ -80,4 +81,49 @@ test "the count is that of the whole view, and more scenery never raises it" (
     expect pixels == built.render(statue, driver, driver.view).landmark_pixels()
     expect pixels <= bare.count_pixels(statue, driver)
   }
+}
+
+fn nearest_along(ray: Point, eye: Point, triangles: [Triangle]) -> F64? {
+  triangles.filter_map(met => depth_along(ray, eye, met)).min_by(depth => depth)
+}
+
+// A slow count, which tries every triangle against a ray through each pixel.
+fn count_by_rays(driver: Camera, lobster: [Triangle], blockers: [Triangle]) -> Int {
+  var count = 0
+  for y in 0..driver.view.bottom {
+    for x in 0..driver.view.right {
+      ray = driver.ray(x, y)
+      near = nearest_along(ray, driver.eye, lobster) else continue
+      if near < (nearest_along(ray, driver.eye, blockers) else F64.infinity()) { count += 1 }
+    }
+  }
+
+  count
+}
+
+test "the count is a ray caster's, with hills, trees, barns and a post in the way" {
+  set_time_limit(120s)
+  var rng = random.new(1), partly_hidden = 0
+  for _ in 0..20 {
+    var described = wild_scene(edit rng)
+    described.view = View { ..described.view, width: 24, height: 16 }
+    at = described.turnoff.at
+    described.hills = [Hill { at, offset: 25, height: 14, radius: 25 }]
+    built = World(described)
+    statue = built.statue_at(Site { name: "Far", at, offset: 30, lift: 2 }, 40)
+    triangles = (built.scenery + statue.clusters).flat_map(cluster => cluster.triangles)
+    lobster = triangles.filter(piece => piece.surface.is_landmark)
+    blockers = triangles.filter(piece => not piece.surface.is_landmark)
+    for direction in Direction.all {
+      trip = Drive(described, direction)
+      for frame in 0..trip.places.size by 8 {
+        driver = trip.camera_at(frame, described, built.route)
+        pixels = built.count_pixels(statue, driver)
+        expect pixels == count_by_rays(driver, lobster, blockers)
+        if 0 < pixels < count_by_rays(driver, lobster, []) { partly_hidden += 1 }
+      }
+    }
+  }
+
+  expect partly_hidden >= 20
 }
