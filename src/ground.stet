@@ -166,6 +166,8 @@ fn grass_at(point: Point) -> Surface {
 }
 
 fn Ground.add_triangles(self, patch: Patch, edit triangles: List<Triangle>) {
+  claim if mesh.is_scenery(old triangles) { mesh.is_scenery(triangles) }
+
   if @halves(patch) is some((one, other)) {
     @add_triangles(one, edit triangles)
     @add_triangles(other, edit triangles)
@@ -176,6 +178,8 @@ fn Ground.add_triangles(self, patch: Patch, edit triangles: List<Triangle>) {
 }
 
 pub fn Ground.triangles(self) -> List<Triangle> {
+  claim mesh.is_scenery(result)
+
   var triangles = List<Triangle>()
   (one, other) = @whole()
   @add_triangles(one, edit triangles)

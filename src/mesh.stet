@@ -7,12 +7,19 @@ pub type Point = vectors.Vec3<F64>
 
 pub data Triangle { a: Point, b: Point, c: Point, surface: Surface }
 
+// Whether none of the triangles could be counted as the landmark.
+pub spec fn is_scenery(triangles: [Triangle]) -> Bool {
+  every piece in triangles { not piece.surface.is_landmark }
+}
+
 const toward_sun: Point = vec3(-0.45, -0.48, 0.75)
 const sunlight = rgb(0.85, 0.78, 0.62)
 const skylight = rgb(0.42, 0.46, 0.54)
 
 // The corners go counterclockwise, as seen from the side that's lit.
 pub fn triangle(a: Point, b: Point, c: Point, surface: Surface) -> Triangle {
+  claim result.surface.is_landmark == surface.is_landmark
+
   facing = (b - a).cross(c - a).normalize_or_zero()
   light = skylight + sunlight * F32(max(facing.dot(toward_sun), 0))
   Triangle { a, b, c, surface: Surface { ..surface, color: surface.color * light } }
@@ -29,6 +36,7 @@ const cluster_size = 64
 
 fn cluster(triangles: [Triangle]) -> Cluster {
   require not triangles.is_empty()
+  claim identical(result.triangles, triangles)
 
   var low = triangles[0].a, high = triangles[0].a
   for each_one in triangles {
@@ -41,5 +49,21 @@ fn cluster(triangles: [Triangle]) -> Cluster {
 
 // Drawing is fastest if triangles that are close in the list are close in the world.
 pub fn clusters(triangles: [Triangle]) -> List<Cluster> {
-  triangles.chunks(cluster_size).map(cluster)
+  // No triangle is lost or added.
+  claim identical(result.flat_map(group => group.triangles), triangles)
+  claim if is_scenery(triangles) {
+    every group in result { is_scenery(group.triangles) }
+  }
+
+  var groups = List<Cluster>(), start = 0
+  while start < triangles.size {
+    invariant 0 <= start <= triangles.size
+    invariant identical(groups.flat_map(group => group.triangles), triangles[..start])
+
+    end = min(start + cluster_size, triangles.size)
+    groups.push(cluster(triangles[start..end]))
+    start = end
+  }
+
+  groups
 }

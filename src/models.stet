@@ -10,7 +10,8 @@ import ./scene { Barn, TreeKind }
 // Where a model stands, and the road's direction there.
 pub data Stance { foot: Point, ahead: vectors.Vec2<F64> }
 
-data Model { stance: Stance, scale: F64, is_landmark: Bool = false, triangles: List<Triangle> = [] }
+type Model { stance: Stance, scale: F64, is_landmark: Bool = false, triangles: List<Triangle> = [] }
+  claim every piece in @triangles { piece.surface.is_landmark == @is_landmark }
 
 fn Model.to_world(self, local: Point) -> Point {
   @stance.foot + Point.of(local.xy().rotate(@stance.ahead), local.z) * @scale
@@ -66,6 +67,8 @@ fn Model.add_solid(
 
 // `tint` is from 0 to 1, and only changes the leaves' color.
 pub fn tree(stance: Stance, kind: TreeKind, height: F64, tint: F32) -> List<Triangle> {
+  claim mesh.is_scenery(result)
+
   var model = Model { stance, scale: height }
   model.add_solid(rod, (0, -0.05), (0, 0.4), 0.028, srgb(0x6b4a32))
   match kind {
@@ -81,6 +84,8 @@ pub fn tree(stance: Stance, kind: TreeKind, height: F64, tint: F32) -> List<Tria
 
 // It has a gambrel roof, and is weathered gray, which leaves red to the lobster.
 pub fn barn(stance: Stance, size: Barn) -> List<Triangle> {
+  claim mesh.is_scenery(result)
+
   var model = Model { stance, scale: 1 }
   (x, y, z) = (size.length / 2, size.width / 2, size.height)
   footing = -(x + y)  // The walls go well into the ground, so that no gap opens on a slope.
@@ -118,6 +123,8 @@ pub fn barn(stance: Stance, size: Barn) -> List<Triangle> {
 
 // A post holds the lobster up, but isn't part of it.
 pub fn post(stance: Stance, height: F64, lobster_height: F64) -> List<Triangle> {
+  claim mesh.is_scenery(result)
+
   var model = Model { stance, scale: 1 }
   model.add_solid(rod, (0, -1), (0, height), 0.03 * lobster_height, srgb(0xd8d8d0))
   model.triangles
@@ -125,6 +132,8 @@ pub fn post(stance: Stance, height: F64, lobster_height: F64) -> List<Triangle> 
 
 // It stands on its tail with its claws raised, and looks the same from both directions.
 pub fn lobster(stance: Stance, height: F64) -> List<Triangle> {
+  claim every piece in result { piece.surface.is_landmark }
+
   var model = Model { stance, scale: height, is_landmark: true }
   (shell, pale, dark) = (srgb(0xf02c18), srgb(0xff5a2a), srgb(0xc01c14))
   model.add_solid(egg, (0, 0), (0, 0.16), 0.04, pale)

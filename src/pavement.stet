@@ -29,6 +29,8 @@ fn cross_section(spot: Spot, width: F64) -> [Point; 8] {
 }
 
 pub fn surface(route: Road) -> List<Triangle> {
+  claim mesh.is_scenery(result)
+
   sections = route.spots(3).map(spot => cross_section(spot, route.width))
   var triangles = List<Triangle>()
   for index in 1..sections.size {
@@ -47,6 +49,8 @@ pub fn surface(route: Road) -> List<Triangle> {
 
 // It lies on the ground, and flares where it meets the road.
 pub fn driveway(route: Road, land: Ground, turnoff: Turnoff) -> List<Triangle> {
+  claim mesh.is_scenery(result)
+
   spot = route.spot(turnoff.at)
   side = turnoff.side.sign
   edges = List.filled_by(16, meters => {

@@ -11,6 +11,7 @@ import ./scene { Scene, Site, Trees }
 
 // Everything but the lobster.
 pub type World { pub readonly route: Road, land: Ground, scenery: List<Cluster> }
+  claim every cluster in @scenery { mesh.is_scenery(cluster.triangles) }
 
 fn stance_at(route: Road, land: Ground, at: F64, offset: F64) -> Stance {
   spot = route.spot(at)
