@@ -53,15 +53,27 @@ fn Camera.place(self, point: Point) -> Point {
   )
 }
 
-// Keeps rounding from cutting a pixel off a triangle's bounds.
+// Keeps rounding from cutting a pixel off a triangle's or a cluster's bounds.
 const margin = 0.001
 
+// Of the pixels from `first` up to `end`, those whose centers lie from `low` to `high`.
+fn centers_between(low: F64, high: F64, first: Size, end: Size) -> (Size, Size)? {
+  lowest = (low - margin).ceil()
+  if lowest > high + margin { return none }
+  from = lowest.to_int_clamped(first, end)
+  to = ((high + margin).floor() + 1).to_int_clamped(from, end)
+  if from < to { (from, to) } else { none }
+}
+
 // Of the pixels from `first` up to `end`, those whose centers lie among the three positions.
-fn covered(positions: Point, first: Size, end: Size) -> (Size, Size) {
-  low = min(positions.x, min(positions.y, positions.z))
-  high = max(positions.x, max(positions.y, positions.z))
-  from = (low - margin).ceil().to_int_clamped(first, end)
-  (from, ((high + margin).floor() + 1).to_int_clamped(from, end))
+fn covered(positions: Point, first: Size, end: Size) -> (Size, Size)? {
+  var low = positions.x, high = positions.x
+  for position in [positions.y, positions.z] {
+    if position < low { low = position }
+    if position > high { high = position }
+  }
+
+  centers_between(low, high, first, end)
 }
 
 // Whether the placed corners are all beyond the same side of the window, with a pixel to spare.
@@ -75,12 +87,14 @@ fn is_off_to_one_side(window: Window, corners: [Point; 3]) -> Bool {
 // A part of `window` that holds every pixel that the placed corners could cover.
 fn bounds_in(window: Window, a: Point, b: Point, c: Point) -> Window? {
   if a.z <= 0 and b.z <= 0 and c.z <= 0 { return none }
-  if is_off_to_one_side(window, [a, b, c]) { return none }
-  if a.z <= 0 or b.z <= 0 or c.z <= 0 { return window }
-  (left, right) = covered(vec3(a.x / a.z, b.x / b.z, c.x / c.z), window.left, window.right)
-  (top, bottom) = covered(vec3(a.y / a.z, b.y / b.z, c.y / c.z), window.top, window.bottom)
-  bounds = Window { left, top, right, bottom }
-  if bounds.is_empty() { none } else { bounds }
+  if a.z <= 0 or b.z <= 0 or c.z <= 0 {
+    return if is_off_to_one_side(window, [a, b, c]) { none } else { window }
+  }
+
+  // Rows go first, since most distant ground lies between two of them.
+  (top, bottom) = try covered(vec3(a.y / a.z, b.y / b.z, c.y / c.z), window.top, window.bottom)
+  (left, right) = try covered(vec3(a.x / a.z, b.x / b.z, c.x / c.z), window.left, window.right)
+  Window { left, top, right, bottom }
 }
 
 // Two triangles that share an edge get exactly opposite ramps, so no pixel slips between them.
@@ -102,29 +116,45 @@ fn Camera.shape_of(self, triangle: Triangle, window: Window) -> Shape? {
   }
 }
 
-// The inward normals of the planes through the eye that enclose a window, with a pixel to spare.
-fn Camera.sides_of(self, window: Window) -> [Point; 5] {
-  top_left = @ray(window.left - 1, window.top - 1)
-  top_right = @ray(window.right, window.top - 1)
-  bottom_right = @ray(window.right, window.bottom)
-  bottom_left = @ray(window.left - 1, window.bottom)
-  [
-    @forward,
-    top_left.cross(top_right).normalize_or_zero(),
-    top_right.cross(bottom_right).normalize_or_zero(),
-    bottom_right.cross(bottom_left).normalize_or_zero(),
-    bottom_left.cross(top_left).normalize_or_zero(),
-  ]
+// The slope of the line from the eye that touches a circle on its lower side. It's unbounded if
+// that line doesn't point ahead, or if the eye is inside the circle.
+fn least_slope(aside: F64, depth: F64, radius: F64) -> F64 {
+  squared = aside * aside + depth * depth - radius * radius
+  if squared <= 0 { return -F64.infinity() }
+  tangent = squared.sqrt()
+  ahead = depth * tangent + aside * radius
+  if ahead > 0 { (aside * tangent - depth * radius) / ahead } else { -F64.infinity() }
 }
 
-// The triangles that may show in `window`, in their order.
+// Of `size` columns or rows, those that a sphere could cover.
+fn Camera.reach(self, aside: F64, depth: F64, radius: F64, size: Size) -> (Size, Size)? {
+  middle = F64(size - 1) / 2
+  low = middle + @focal_length * least_slope(aside, depth, radius)
+  high = middle - @focal_length * least_slope(-aside, depth, radius)
+  centers_between(low, high, 0, size)
+}
+
+// A part of the view that holds every pixel that the cluster could cover.
+fn Camera.bounds_of(self, cluster: Cluster) -> Window? {
+  away = cluster.center - @eye
+  depth = away.dot(@forward)
+  if depth <= -cluster.radius { return none }
+  (left, right) = try @reach(away.dot(@right), depth, cluster.radius, @view.right)
+  (top, bottom) = try @reach(away.dot(@down), depth, cluster.radius, @view.bottom)
+  Window { left, top, right, bottom }
+}
+
+// The shapes that may show in `window`, in their order. The window only decides which are left out,
+// so a shape is the same in every window that has it.
 pub fn Camera.project(self, clusters: [Cluster], window: Window) -> List<Shape> {
-  sides = @sides_of(window)
   var shapes = List<Shape>()
   for cluster in clusters {
-    if sides.any(side => side.dot(cluster.center - @eye) < -cluster.radius) { continue }
+    bounds = @bounds_of(cluster) else continue
+    if not bounds.overlaps(window) { continue }
     for triangle in cluster.triangles {
-      if @shape_of(triangle, window) is some(shape) { shapes.push(shape) }
+      if @shape_of(triangle, bounds) is some(shape) and shape.bounds.overlaps(window) {
+        shapes.push(shape)
+      }
     }
   }
 

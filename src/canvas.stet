@@ -7,8 +7,13 @@ pub data Window { left: Size, top: Size, right: Size, bottom: Size }
 
 pub fn Window.width(self) -> Size { @right - @left }
 pub fn Window.height(self) -> Size { @bottom - @top }
-pub fn Window.is_empty(self) -> Bool { @left == @right or @top == @bottom }
 pub fn Window.has(self, x: Int, y: Int) -> Bool { @left <= x < @right and @top <= y < @bottom }
+
+// Whether the two have a pixel in common.
+pub fn Window.overlaps(self, other: Window) -> Bool {
+  max(@left, other.left) < min(@right, other.right)
+    and max(@top, other.top) < min(@bottom, other.bottom)
+}
 
 // A quantity that changes evenly across the view.
 pub data Ramp { per_column: F64, per_row: F64, at_origin: F64 }

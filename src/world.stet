@@ -77,6 +77,7 @@ fn window_around(shapes: [Shape]) -> Window? {
 // The lobster's unhidden pixels in the driver's view. For speed, only the part of the view around
 // the lobster is rendered.
 pub fn World.count_pixels(self, statue: Statue, driver: Camera) -> Size {
-  window = window_around(driver.project(statue.clusters, driver.view)) else return 0
-  @render(statue, driver, window).landmark_pixels()
+  pieces = driver.project(statue.clusters, driver.view)
+  window = window_around(pieces) else return 0
+  canvas.paint(driver.project(@scenery, window) + pieces, window).landmark_pixels()
 }
