@@ -104,6 +104,13 @@ fn edge(from: Point, to: Point, sign: F64) -> Ramp {
 }
 
 fn Camera.shape_of(self, triangle: Triangle, window: Window) -> Shape? {
+  claim never panics
+  claim if result is some(shape) {
+    shape.bounds.is_within(window)
+      and (window.is_empty() or not shape.bounds.is_empty())
+      and shape.surface.is_landmark == triangle.surface.is_landmark
+  }
+
   (a, b, c) = (@place(triangle.a), @place(triangle.b), @place(triangle.c))
   bounds = try bounds_in(window, a, b, c)
   volume = a.dot(b.cross(c))
@@ -126,32 +133,80 @@ fn least_slope(aside: F64, depth: F64, radius: F64) -> F64 {
   if ahead > 0 { (aside * tangent - depth * radius) / ahead } else { -F64.infinity() }
 }
 
-// Of `size` columns or rows, those that a sphere could cover.
-fn Camera.reach(self, aside: F64, depth: F64, radius: F64, size: Size) -> (Size, Size)? {
-  middle = F64(size - 1) / 2
+// Of the columns or rows from `first` up to `end`, those that a sphere could cover.
+fn Camera.reach(
+  self,
+  aside: F64,
+  depth: F64,
+  radius: F64,
+  first: Size,
+  end: Size,
+) -> (Size, Size)? {
+  middle = F64(end - first - 1) / 2
   low = middle + @focal_length * least_slope(aside, depth, radius)
   high = middle - @focal_length * least_slope(-aside, depth, radius)
-  centers_between(low, high, 0, size)
+  centers_between(low, high, first, end)
 }
 
 // A part of the view that holds every pixel that the cluster could cover.
 fn Camera.bounds_of(self, cluster: Cluster) -> Window? {
+  claim never panics
+  claim if result is some(bounds) { bounds.is_within(@view) and not bounds.is_empty() }
+
   away = cluster.center - @eye
   depth = away.dot(@forward)
   if depth <= -cluster.radius { return none }
-  (left, right) = try @reach(away.dot(@right), depth, cluster.radius, @view.right)
-  (top, bottom) = try @reach(away.dot(@down), depth, cluster.radius, @view.bottom)
+  (left, right) = try @reach(away.dot(@right), depth, cluster.radius, @view.left, @view.right)
+  (top, bottom) = try @reach(away.dot(@down), depth, cluster.radius, @view.top, @view.bottom)
   Window { left, top, right, bottom }
+}
+
+spec fn Camera.shapes_in(self, cluster: Cluster) -> [Shape] {
+  bounds = @bounds_of(cluster) else return []
+  cluster.triangles.filter_map(triangle => @shape_of(triangle, bounds))
+}
+
+// The clusters as they're projected onto the whole view.
+pub spec fn Camera.all_shapes(self, clusters: [Cluster]) -> [Shape] {
+  claim every shape in result {
+    shape.bounds.is_within(@view) and not shape.bounds.is_empty()
+  }
+
+  claim if every cluster in clusters { mesh.is_scenery(cluster.triangles) } {
+    every shape in result { not shape.surface.is_landmark }
+  }
+
+  clusters.flat_map(cluster => @shapes_in(cluster))
 }
 
 // The shapes that may show in `window`, in their order. The window only decides which are left out,
 // so a shape is the same in every window that has it.
 pub fn Camera.project(self, clusters: [Cluster], window: Window) -> List<Shape> {
+  claim identical(result, @all_shapes(clusters).filter(shape => shape.bounds.overlaps(window)))
+
   var shapes = List<Shape>()
-  for cluster in clusters {
+  for index, cluster in clusters {
+    invariant identical(
+      shapes,
+      @all_shapes(clusters[..index]).filter(shape => shape.bounds.overlaps(window)),
+    )
+
     bounds = @bounds_of(cluster) else continue
-    if not bounds.overlaps(window) { continue }
-    for triangle in cluster.triangles {
+    if not bounds.overlaps(window) {
+      prove every shape in @shapes_in(cluster) { not shape.bounds.overlaps(window) }
+      prove @shapes_in(cluster).filter(shape => shape.bounds.overlaps(window)).size == 0
+      continue
+    }
+
+    spec earlier = shapes
+    for done, triangle in cluster.triangles {
+      invariant identical(
+        shapes,
+        earlier + cluster.triangles[..done]
+          .filter_map(piece => @shape_of(piece, bounds))
+          .filter(shape => shape.bounds.overlaps(window)),
+      )
+
       if @shape_of(triangle, bounds) is some(shape) and shape.bounds.overlaps(window) {
         shapes.push(shape)
       }

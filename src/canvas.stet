@@ -7,7 +7,12 @@ pub data Window { left: Size, top: Size, right: Size, bottom: Size }
 
 pub fn Window.width(self) -> Size { @right - @left }
 pub fn Window.height(self) -> Size { @bottom - @top }
+pub fn Window.is_empty(self) -> Bool { @left == @right or @top == @bottom }
 pub fn Window.has(self, x: Int, y: Int) -> Bool { @left <= x < @right and @top <= y < @bottom }
+
+pub spec fn Window.is_within(self, outer: Window) -> Bool {
+  outer.left <= @left and @right <= outer.right and outer.top <= @top and @bottom <= outer.bottom
+}
 
 // Whether the two have a pixel in common.
 pub fn Window.overlaps(self, other: Window) -> Bool {
@@ -81,11 +86,13 @@ pub spec fn is_landmark_unhidden(shapes: [Shape], x: Int, y: Int) -> Bool {
   }
 }
 
+spec fn unhidden_in_row(shapes: [Shape], window: Window, y: Int) -> Int {
+  range_list(window.left, window.right).count(x => is_landmark_unhidden(shapes, x, y))
+}
+
 // The number of such pixels in a window.
 pub spec fn unhidden_pixels(shapes: [Shape], window: Window) -> Int {
-  range_list(window.top, window.bottom).sum(y => {
-    range_list(window.left, window.right).count(x => is_landmark_unhidden(shapes, x, y))
-  })
+  range_list(window.top, window.bottom).sum(y => unhidden_in_row(shapes, window, y))
 }
 
 fn paint_row(shapes: [Shape], window: Window, y: Int) -> List<Hit?> {
@@ -168,4 +175,58 @@ pub proof fn hidden_pixels_never_count(canvas: Canvas, line: Size, column: Size,
   }
 
   claim not canvas.shows_landmark(canvas.rows[line][column])
+}
+
+// Whether `kept` is some of the shapes, including all of those that overlap the window.
+pub spec fn keeps_all_in(window: Window, kept: [Shape], shapes: [Shape]) -> Bool {
+  (every shape in kept {
+    any original in shapes { identical(shape, original) }
+  })
+    and every original in shapes {
+      if original.bounds.overlaps(window) {
+        any shape in kept { identical(shape, original) }
+      }
+    }
+}
+
+// A shape that doesn't overlap a window plays no part in it.
+pub proof fn other_shapes_change_nothing(window: Window, kept: [Shape], shapes: [Shape]) {
+  require keeps_all_in(window, kept, shapes)
+  claim unhidden_pixels(kept, window) == unhidden_pixels(shapes, window)
+
+  prove every y in window.top..window.bottom, x in window.left..window.right {
+    is_landmark_unhidden(kept, x, y) == is_landmark_unhidden(shapes, x, y)
+  }
+}
+
+// A window around all of the landmark has all of the view's unhidden pixels.
+pub proof fn other_pixels_add_nothing(window: Window, view: Window, shapes: [Shape]) {
+  require window.is_within(view)
+  require every shape in shapes {
+    if shape.surface.is_landmark { shape.bounds.is_within(window) }
+  }
+
+  claim unhidden_pixels(shapes, window) == unhidden_pixels(shapes, view)
+
+  prove every y in view.top..view.bottom, x in view.left..view.right {
+    if is_landmark_unhidden(shapes, x, y) { window.has(x, y) }
+  }
+
+  prove every y in view.top..view.bottom {
+    unhidden_in_row(shapes, view, y) == unhidden_in_row(shapes, window, y)
+  } by {
+    range_list_join(view.left, window.left, view.right)
+    range_list_join(window.left, window.right, view.right)
+  }
+
+  prove range_list(view.top, window.top).sum(y => unhidden_in_row(shapes, view, y)) == 0
+  prove range_list(window.bottom, view.bottom).sum(y => unhidden_in_row(shapes, view, y)) == 0
+
+  sum_same(
+    range_list(window.top, window.bottom),
+    y => unhidden_in_row(shapes, view, y),
+    y => unhidden_in_row(shapes, window, y),
+  )
+  range_list_join(view.top, window.top, view.bottom)
+  range_list_join(window.top, window.bottom, view.bottom)
 }

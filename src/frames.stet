@@ -35,7 +35,7 @@ pub fn is_file_name(name: Str) -> Bool {
 
 pub fn draw(frame: Size, trip: Trip, site: Site, described: Scene, built: World) -> Picture {
   driver = trip.drive.camera_at(frame, described, built.route)
-  view = built.render(built.statue_at(site, described.landmark.height), driver, driver.view)
+  view = built.render(built.statue_at(site, described.landmark.height), driver)
   if view.landmark_pixels() != trip.pixels[frame] {
     panic("a frame has to show the pixels that were counted for it")
   }

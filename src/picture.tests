@@ -12,7 +12,7 @@ test "the sky is blue, the road is gray, and the red pixels are the ones that we
   built = World(described)
   statue = built.statue_at(described.sites[0], 8)
   driver = Drive(described, :outbound).camera_at(70, described, built.route)
-  pixels = of_view(built.render(statue, driver, driver.view), driver).pixels
+  pixels = of_view(built.render(statue, driver), driver).pixels
 
   (sky, road) = (pixels[320], pixels[359 * 640 + 320])
   expect sky[2] > 200 and sky[2] >= sky[0] and road.all(level => 70 < level < 110)

@@ -55,12 +55,36 @@ pub fn World.statue_at(self, site: Site, height: F64) -> Statue {
   Statue { clusters: mesh.clusters(triangles + models.lobster(stance, height)) }
 }
 
-pub fn World.render(self, statue: Statue, driver: Camera, window: Window) -> Canvas {
-  canvas.paint(driver.project(@scenery, window) + driver.project(statue.clusters, window), window)
+// Everything that's in the driver's whole view.
+pub spec fn World.all_shapes(self, statue: Statue, driver: Camera) -> [Shape] {
+  driver.all_shapes(@scenery) + driver.all_shapes(statue.clusters)
+}
+
+// The number of pixels in the whole view where the lobster is nearer than everything else.
+pub spec fn World.unhidden_pixels(self, statue: Statue, driver: Camera) -> Int {
+  canvas.unhidden_pixels(@all_shapes(statue, driver), driver.view)
+}
+
+pub fn World.render(self, statue: Statue, driver: Camera) -> Canvas {
+  claim identical(result.shapes, @all_shapes(statue, driver)) and result.window == driver.view
+
+  view = driver.view
+  canvas.paint(driver.project(@scenery, view) + driver.project(statue.clusters, view), view)
 }
 
 // The smallest window around the shapes, or none if there are none.
 fn window_around(shapes: [Shape]) -> Window? {
+  claim (result is none) == shapes.is_empty()
+  claim if result is some(window) {
+    every shape in shapes { shape.bounds.is_within(window) }
+  }
+
+  claim every view: Window {
+    if result is some(window) and every shape in shapes { shape.bounds.is_within(view) } {
+      window.is_within(view)
+    }
+  }
+
   var around = (try shapes.first()).bounds
   for shape in shapes {
     around = Window {
@@ -77,7 +101,13 @@ fn window_around(shapes: [Shape]) -> Window? {
 // The lobster's unhidden pixels in the driver's view. For speed, only the part of the view around
 // the lobster is rendered.
 pub fn World.count_pixels(self, statue: Statue, driver: Camera) -> Size {
+  claim result == @unhidden_pixels(statue, driver)
+
   pieces = driver.project(statue.clusters, driver.view)
+  prove identical(pieces, driver.all_shapes(statue.clusters))
   window = window_around(pieces) else return 0
-  canvas.paint(driver.project(@scenery, window) + pieces, window).landmark_pixels()
+  shapes = driver.project(@scenery, window) + pieces
+  proof canvas.other_shapes_change_nothing(window, shapes, @all_shapes(statue, driver))
+  proof canvas.other_pixels_add_nothing(window, driver.view, @all_shapes(statue, driver))
+  canvas.paint(shapes, window).landmark_pixels()
 }

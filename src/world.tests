@@ -78,7 +78,7 @@ test "the count is that of the whole view, and more scenery never raises it" (
   for frame in 0..trip.places.size by 5 {
     driver = trip.camera_at(frame, described, built.route)
     pixels = built.count_pixels(statue, driver)
-    expect pixels == built.render(statue, driver, driver.view).landmark_pixels()
+    expect pixels == built.render(statue, driver).landmark_pixels()
     expect pixels <= bare.count_pixels(statue, driver)
   }
 }
