@@ -66,6 +66,8 @@ fn whole_frames(seconds: F64, rate: F64) -> Int {
 }
 
 pub fn Drive.new(described: Scene, direction: Direction) -> Drive {
+  claim result.direction == direction
+
   legs = legs_of(described, direction)
   rate = F64(described.view.frames_per_second)
   arrival = legs.sum(leg => leg.seconds_before(described.turnoff.at))

@@ -14,17 +14,21 @@ pub type Trip {
   pub readonly warning: Span,
 }
   claim @pixels.size == @drive.places.size
-  // The warning is an unbroken sighting before the turnoff, and there's no longer one.
+  // The warning is an unbroken sighting before the turnoff, and there's no longer one. Of those
+  // that are as long, it's the first.
   claim @warning.end <= @drive.turnoff
   claim sightings.is_unbroken(@pixels, @required, @warning.start, @warning.end)
   claim every start in 0..=@drive.turnoff, end in start..=@drive.turnoff {
     if sightings.is_unbroken(@pixels, @required, start, end) {
       end - start <= @warning.end - @warning.start
+        and if end - start == @warning.end - @warning.start { @warning.start <= start }
     }
   }
 
 pub fn Trip.new(take drive: Drive, take pixels: List<Size>, required: Int) -> Trip {
   require pixels.size == drive.places.size
+  claim identical(result.drive, old drive) and identical(result.pixels, old pixels)
+  claim result.required == required
 
   warning = sightings.longest_before(pixels, required, drive.turnoff)
   Trip { drive, pixels, required, warning }
@@ -51,19 +55,47 @@ pub fn Finding.score(self) -> Score {
   Score { outbound: @outbound.warning.frames(), inbound: @inbound.warning.frames() }
 }
 
+// Whether the trip is the scene's drive in this direction, and each frame's count is the number of
+// pixels in the driver's whole view where this statue is nearest.
+pub spec fn is_measured(
+  trip: Trip,
+  statue: Statue,
+  direction: Direction,
+  described: Scene,
+  built: World,
+) -> Bool {
+  trip.drive.direction == direction
+    and Drive(described, direction) returns _
+    and identical(trip.drive, Drive(described, direction))
+    and every frame, count in trip.pixels {
+      trip.drive.camera_at(frame, described, built.route) returns _
+        and count
+          == built.unhidden_pixels(statue, trip.drive.camera_at(frame, described, built.route))
+    }
+}
+
 fn drive_past(statue: Statue, direction: Direction, described: Scene, built: World) -> Trip {
   claim result.required == described.landmark.required_pixels
+  claim is_measured(result, statue, direction, described, built)
 
   course = Drive(described, direction)
   pixels = parallel.filled_by(course.places.size, frame => {
     built.count_pixels(statue, course.camera_at(frame, described, built.route))
   })
 
+  prove every frame, count in pixels {
+    count == built.unhidden_pixels(statue, course.camera_at(frame, described, built.route))
+  } by {
+    prove count == built.count_pixels(statue, course.camera_at(frame, described, built.route))
+  }
+
   Trip(course, pixels, described.landmark.required_pixels)
 }
 
 // Only one lobster will be built, so the other sites stand empty meanwhile.
 fn try_site(site: Site, described: Scene, built: World) -> Finding {
+  claim identical(result.site, site)
+
   statue = built.statue_at(site, described.landmark.height)
   Finding {
     site,
@@ -103,6 +135,59 @@ pub fn run(described: Scene, built: World) -> List<Finding> {
       and finding.inbound.required == described.landmark.required_pixels
   }
 
+  // Each finding has the counts of a lobster at its own site, once for each direction.
+  claim every finding in result {
+    statue = built.statue_at(finding.site, described.landmark.height)
+    is_measured(finding.outbound, statue, :outbound, described, built)
+      and is_measured(finding.inbound, statue, :inbound, described, built)
+  }
+
   findings = described.sites.map(site => try_site(site, described, built))
   ranking.rank(findings.map(finding => finding.score())).map(index => findings[index])
+}
+
+// Take two scenes that differ only in their lists of sites. They build the same world, and a site
+// that's in both gets the same counts and the same warnings in each.
+pub proof fn other_sites_change_nothing(one: Scene, other: Scene, built: World) {
+  require identical(other, Scene { ..one, sites: other.sites })
+  claim identical(World(one), World(other))
+  claim every here in run(one, built), there in run(other, built) {
+    if identical(here.site, there.site) { identical(here, there) }
+  }
+
+  prove every here in run(one, built), there in run(other, built) {
+    if identical(here.site, there.site) { identical(here, there) }
+  } by {
+    spec statue = built.statue_at(here.site, one.landmark.height)
+    trips_agree(here.outbound, there.outbound, statue, :outbound, one, other, built)
+    trips_agree(here.inbound, there.inbound, statue, :inbound, one, other, built)
+  }
+}
+
+proof fn trips_agree(
+  here: Trip,
+  there: Trip,
+  statue: Statue,
+  direction: Direction,
+  one: Scene,
+  other: Scene,
+  built: World,
+) {
+  require identical(other, Scene { ..one, sites: other.sites }) and here.required == there.required
+  require is_measured(here, statue, direction, one, built)
+  require is_measured(there, statue, direction, other, built)
+  claim identical(here, there)
+
+  prove identical(here.drive, there.drive)
+  prove every frame, count in here.pixels { count == there.pixels[frame] } by {
+    prove identical(
+      here.drive.camera_at(frame, one, built.route),
+      there.drive.camera_at(frame, other, built.route),
+    )
+  }
+
+  prove here.pixels == there.pixels
+  prove sightings.is_unbroken(here.pixels, here.required, there.warning.start, there.warning.end)
+  prove sightings.is_unbroken(there.pixels, there.required, here.warning.start, here.warning.end)
+  prove here.warning == there.warning
 }
