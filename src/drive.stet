@@ -65,8 +65,61 @@ fn whole_frames(seconds: F64, rate: F64) -> Int {
   (seconds * rate + 1e-6).floor().to_int() else panic("a trip's time is finite")
 }
 
+// The time that a driver spends between `place` and the end where the road's description starts.
+// It's worked out from the stretches, and not from the legs, so that each checks the other.
+fn seconds_along(described: Scene, direction: Direction, place: F64) -> F64 {
+  var seconds = 0.0, from = 0.0
+  for stretch in described.road.stretches {
+    meters = (place - from).clamp(0, stretch.length)
+    seconds += meters / meters_per_second(described, stretch, direction)
+    from += stretch.length
+  }
+
+  seconds
+}
+
+// This is a hundredth of the shortest frame, and far more than rounding adds.
+const clock_tolerance = 1e-4
+
+// Whether the driver reaches each frame's place at that frame's time, counting from the turnoff,
+// and the frames cover the trip, but for less than one at each end.
+fn Drive.keeps_time(self, described: Scene) -> Bool {
+  tick = 1 / F64(described.view.frames_per_second)
+  at_turnoff = seconds_along(described, @direction, described.turnoff.at)
+  for frame, place in @places {
+    since_turnoff = (seconds_along(described, @direction, place) - at_turnoff) * @direction.sign
+    if not since_turnoff.is_near(F64(frame - @turnoff) * tick, clock_tolerance) { return false }
+  }
+
+  beyond = seconds_along(described, @direction, described.road.length()) - at_turnoff
+  (before, after) = if @direction is :outbound {
+    (at_turnoff, beyond)
+  } else {
+    (beyond, at_turnoff)
+  }
+
+  [before - F64(@turnoff) * tick, after - F64(@places.size - @turnoff) * tick].all(
+    left_out => -clock_tolerance < left_out < tick + clock_tolerance
+  )
+}
+
+// Whether the driver is still short of the turnoff in every frame that can earn a warning.
+fn Drive.counts_only_the_approach(self, turnoff_at: F64) -> Bool {
+  @places[..@turnoff].all(place => if @direction is :outbound {
+    place < turnoff_at
+  } else {
+    place > turnoff_at
+  })
+}
+
 pub fn Drive.new(described: Scene, direction: Direction) -> Drive {
   claim result.direction == direction
+
+  // These two hold because they're checked below, on every call.
+  claim result.keeps_time(described)
+  claim every place in result.places[..result.turnoff] {
+    if direction is :outbound { place < described.turnoff.at } else { place > described.turnoff.at }
+  }
 
   legs = legs_of(described, direction)
   rate = F64(described.view.frames_per_second)
@@ -74,7 +127,12 @@ pub fn Drive.new(described: Scene, direction: Direction) -> Drive {
   turnoff = whole_frames(arrival, rate)
   frames = turnoff + whole_frames(legs.sum(leg => leg.seconds) - arrival, rate)
   places = List.filled_by(frames, frame => place_after(legs, arrival + F64(frame - turnoff) / rate))
-  Drive { direction, places, turnoff }
+  course = Drive { direction, places, turnoff }
+  if not course.keeps_time(described) or not course.counts_only_the_approach(described.turnoff.at) {
+    panic("a drive's frames have to keep to the road's speeds and its turnoff")
+  }
+
+  course
 }
 
 // The driver sits in the middle of the lane, and looks the way that the car points.

@@ -1,5 +1,6 @@
 import random
 import ./samples { plan_of, scene_of, stretch }
+import ./scene { FrameRate }
 
 test "each direction reaches the turnoff in its own time" {
   described = scene_of(plan_of([stretch(300)]), 200)
@@ -45,4 +46,98 @@ test "each driver keeps to their own lane, and faces their own way" {
 
   described.road.drive_on = :left
   expect Drive(described, :outbound).camera_at(0, described, route).eye.y == 1.75
+}
+
+test "a frame that spans a change of speed is driven partly at each" {
+  // The first 25 m take 1.25 s at 20 m/s, and the other 30 m take 3 s at 10 m/s.
+  var described = scene_of(plan_of([stretch(25), Stretch { ..stretch(30), speed: 36.0 }]), 40)
+  described.view.frames_per_second = 1
+  (outbound, inbound) = (Drive(described, :outbound), Drive(described, :inbound))
+  expect outbound.places.map(place => place.round_to(6)) == [15.0, 30.0, 40.0]
+    and outbound.turnoff == 2
+  expect inbound.places.map(place => place.round_to(6)) == [50.0, 40.0, 30.0]
+    and inbound.turnoff == 1
+}
+
+test "a drive that's a frame out, too fast or cut short fails its check" {
+  described = scene_of(plan_of([stretch(300)]), 200)
+  right = Drive(described, each(Direction.all))
+  late = Drive { ..right, turnoff: right.turnoff + 1 }
+  expect not late.keeps_time(described) and not late.counts_only_the_approach(200)
+  expect not Drive { ..right, turnoff: right.turnoff - 1 }.keeps_time(described)
+  expect not Drive {
+    ..right,
+    places: right.places.map(place => 200 + (place - 200) * 1.001),
+  }.keeps_time(described)
+
+  expect not Drive { ..right, places: right.places[..148] }.keeps_time(described)
+  expect not Drive { ..right, places: right.places[2..], turnoff: right.turnoff - 2 }.keeps_time(
+    described
+  )
+}
+
+type Speed = Int where 1 <= it <= 300
+type Meters = Int where 10 <= it <= 40
+data Part { meters: Meters, speed: Speed?, inbound_speed: Speed? }
+type Parts = List<Part> where 1 <= it.size <= 4
+
+// The seconds that each meter of the road takes, in the order that a driver meets them.
+fn meter_times(parts: [Part], road_speed: Speed, direction: Direction) -> List<F64> {
+  times = parts.flat_map(part => {
+    own = if direction is :inbound { part.inbound_speed else part.speed } else { part.speed }
+    List.filled(part.meters, 3.6 / F64(own else road_speed))
+  })
+
+  if direction is :inbound { times.reversed() } else { times }
+}
+
+// With whole meters and round speeds, the turnoff and the frames often fall just on a joint.
+test "each frame is where a driver who's timed meter by meter would be" (
+  parts: Parts,
+  road_speed: Speed,
+  rate: FrameRate,
+  place: u8,
+  direction: Direction,
+) {
+  stretches = parts.map(part => Stretch {
+    length: F64(part.meters),
+    speed: part.speed.map(speed => F64(speed)),
+    inbound_speed: part.inbound_speed.map(speed => F64(speed)),
+  })
+
+  times = meter_times(parts, road_speed, direction)
+  at = Int(place) % (times.size + 1)
+  var described = scene_of(scene.RoadPlan { speed: F64(road_speed), stretches }, F64(at))
+  described.view.frames_per_second = rate
+  trip = Drive(described, direction)
+
+  approach = if direction is :inbound { times.size - at } else { at }
+  arrival = times[..approach].sum()
+  expect F64(trip.turnoff) == (arrival * F64(rate) + 1e-6).floor()
+  expect F64(trip.places.size - trip.turnoff)
+    == (times[approach..].sum() * F64(rate) + 1e-6).floor()
+
+  var meters = 0, clock = 0.0
+  for frame, found in trip.places {
+    now = arrival + F64(frame - trip.turnoff) / F64(rate)
+    while clock + times[meters] <= now {
+      clock += times[meters]
+      meters += 1
+    }
+
+    driven = F64(meters) + (now - clock) / times[meters]
+    expect found.is_near(
+      if direction is :inbound { F64(times.size) - driven } else { driven },
+      1e-6,
+    )
+  }
+}
+
+test "the check allows for rounding on a long road, and at its very ends" {
+  crawl = Stretch { ..stretch(10.1), speed: 1.0 }
+  plan = scene.RoadPlan { speed: 300, stretches: [crawl, stretch(49_999.9), crawl] }
+  var described = scene_of(plan, each(0.0, 1e-9, 10.1, 50_010.0, plan.length() + 1e-6))
+  described.view.frames_per_second = each(1, 100)
+  trip = Drive(described, each(Direction.all))
+  expect (F64(trip.places.size) / F64(described.view.frames_per_second)).is_near(672.72, 2)
 }
