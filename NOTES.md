@@ -31,7 +31,7 @@
   of two wins, and the road is cut through them. Where the road crosses itself, the upper part is a
   bridge.
 - The lobster faces along the road at its site. Its post doesn't count, foliage is solid, and haze
-  hides nothing.
+  hides nothing. In the frames, haze stops thickening on the lobster at about 1.4 km.
 - A site, tree or barn is refused if its `offset` puts it on the road at its own `at`. One that lands
   on another part of a winding road is drawn there.
 - Unknown fields, repeated site names, and numbers outside the ranges in src/scene.stet are refused.

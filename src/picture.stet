@@ -13,6 +13,7 @@ pub data Picture { width: Size, height: Size, pixels: List<Pixel> }
 const haze = srgb(0xd3e4ee)
 const zenith = srgb(0x4a90dc)
 const haze_distance = 1800.0
+const least_landmark_clearness = 0.5
 
 fn sky_toward(ray: Point) -> Rgb {
   way = ray.normalize_or_zero().to_f32()
@@ -25,10 +26,13 @@ fn sky_toward(ray: Point) -> Rgb {
   blue.mix(shading.white, 0.9 * cloud)
 }
 
-// Haze only tints the picture. It plays no part in what's counted.
+// Haze only tints the picture. It plays no part in what's counted, so it mustn't wash the landmark
+// out.
 fn color_of(hit: Hit, view: Canvas) -> Rgb {
-  clearness = (-(hit.depth / haze_distance).pow(1.5)).exp()
-  haze.mix(view.shapes[hit.shape].surface.color, F32(clearness))
+  surface = view.shapes[hit.shape].surface
+  var clearness = (-(hit.depth / haze_distance).pow(1.5)).exp()
+  if surface.is_landmark { clearness = max(clearness, least_landmark_clearness) }
+  haze.mix(surface.color, F32(clearness))
 }
 
 pub fn pixel_of(color: Rgb) -> Pixel {

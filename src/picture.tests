@@ -21,3 +21,23 @@ test "the sky is blue, the road is gray, and the red pixels are the ones that we
   expect pixels.count(pixel => F64(pixel[0]) > 1.5 * F64(pixel[1]))
     == built.count_pixels(statue, driver)
 }
+
+test "haze never hides a lobster that's counted, however far off it is" {
+  described = scene_of(plan_of([stretch(300)]), 200)
+  built = World(described)
+  (giant, speck) =
+    (built.statue_at(described.sites[0], 500), built.statue_at(described.sites[0], 0.1))
+  eye = Point { x: -each(3000.0, 8000.0, 50_000.0), y: 0, z: 250 }
+  driver = Camera(eye, Point { x: 1, y: 0, z: 0 }, 160, 160, 10)
+  shown = of_view(built.render(giant, driver), driver).pixels
+  empty = of_view(built.render(speck, driver), driver).pixels
+
+  var standing_out = 0
+  for index, pixel in shown {
+    if [0, 1, 2].any(part => (Int(pixel[part]) - Int(empty[index][part])).abs() >= 24) {
+      standing_out += 1
+    }
+  }
+
+  expect standing_out > 0 and standing_out == built.count_pixels(giant, driver)
+}
