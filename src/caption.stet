@@ -84,6 +84,7 @@ fn Strip.color_at(self, x: Size, y: Size) -> Pixel {
 pub fn add_below(view: Picture, frame: Size, trip: Trip, rate: FrameRate) -> Picture {
   // No pixel of the view is covered.
   claim result.width == view.width and result.pixels[..view.pixels.size] == view.pixels
+  claim result.height >= view.height
 
   dot = max(view.width / dots_across, 1)
   columns = view.width.ceil_div(dot)

@@ -10,6 +10,8 @@ pub type Stride = Int where it >= 1
 
 // Every `stride`th frame, counting both ways from the turnoff, and both ends of the warning.
 pub fn to_save(trip: Trip, stride: Stride) -> List<Size> {
+  claim every frame in result { frame < trip.pixels.size }
+
   var chosen = List<Size>()
   for frame in 0..trip.pixels.size {
     is_an_end =
@@ -34,6 +36,14 @@ pub fn is_file_name(name: Str) -> Bool {
 }
 
 pub fn draw(frame: Size, trip: Trip, site: Site, described: Scene, built: World) -> Picture {
+  // Above its caption, the picture is the view of this site's lobster from this frame's place. That
+  // view has just as many unhidden pixels as were counted.
+  spec lobster = built.statue_at(site, described.landmark.height)
+  spec eyes = trip.drive.camera_at(frame, described, built.route)
+  proved require frame < trip.pixels.size
+  proved require survey.is_measured(trip, lobster, trip.drive.direction, described, built)
+  claim result.shows(built.render(lobster, eyes), eyes)
+
   driver = trip.drive.camera_at(frame, described, built.route)
   view = built.render(built.statue_at(site, described.landmark.height), driver)
   if view.landmark_pixels() != trip.pixels[frame] {

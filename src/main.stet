@@ -43,6 +43,10 @@ fn clear_earlier_run(out: Path, scene_path: Path) {
 }
 
 fn save_frames(best: Finding, described: Scene, built: World, options: Options) {
+  spec lobster = built.statue_at(best.site, described.landmark.height)
+  proved require survey.is_measured(best.outbound, lobster, :outbound, described, built)
+  proved require survey.is_measured(best.inbound, lobster, :inbound, described, built)
+
   out = options.out.path()
   stride = options.stride else described.view.frames_per_second
   for trip in [best.outbound, best.inbound] {

@@ -40,21 +40,38 @@ pub fn pixel_of(color: Rgb) -> Pixel {
   [bytes[0], bytes[1], bytes[2]]
 }
 
-pub fn of_view(view: Canvas, driver: Camera) -> Picture {
-  var pixels = List<Pixel>()
-  for line, row in view.rows {
-    for column, hit in row {
-      pixels.push(pixel_of(match hit {
-        some(shown) => color_of(shown, view)
-        none => sky_toward(driver.ray(view.window.left + column, view.window.top + line))
-      }))
-    }
-  }
+// The color of what the canvas shows at one place.
+pub fn pixel_at(view: Canvas, driver: Camera, line: Size, column: Size) -> Pixel {
+  pixel_of(match view.rows[line][column] {
+    some(shown) => color_of(shown, view)
+    none => sky_toward(driver.ray(view.window.left + column, view.window.top + line))
+  })
+}
 
-  Picture { width: view.window.width(), height: view.window.height(), pixels }
+// Whether the picture begins with the canvas, and has each of its pixels in its own place.
+pub spec fn Picture.shows(self, view: Canvas, driver: Camera) -> Bool {
+  @width == view.window.width()
+    and @height >= view.window.height()
+    and every index in 0..view.window.width() * view.window.height() {
+      pixel_at(view, driver, index / @width, index % @width) returns _
+        and @pixels[index] == pixel_at(view, driver, index / @width, index % @width)
+    }
+}
+
+pub fn of_view(view: Canvas, driver: Camera) -> Picture {
+  claim result.shows(view, driver) and result.height == view.window.height()
+
+  (width, height) = (view.window.width(), view.window.height())
+  pixels =
+    List.filled_by(width * height, index => pixel_at(view, driver, index / width, index % width))
+  Picture { width, height, pixels }
 }
 
 pub fn Picture.to_ppm(self) -> List<u8> {
+  claim result
+    == "P6\n{@width} {@height}\n255\n".bytes
+      + @pixels.flat_map(pixel => [pixel[0], pixel[1], pixel[2]])
+
   var bytes = "P6\n{@width} {@height}\n255\n".into_bytes()
   for pixel in @pixels { bytes.extend(pixel) }
   bytes
