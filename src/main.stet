@@ -8,8 +8,8 @@ import io
 import system
 import ./frames
 import ./report
-import ./scene { InvalidScene, Scene }
-import ./survey { Finding }
+import ./scene { InvalidScene, Scene, Site }
+import ./survey { Finding, Trip }
 import ./world { World }
 
 // Drives a road in both directions, and ranks the sites for a roadside landmark by how long drivers
@@ -24,6 +24,36 @@ Options is cli.Cli { scene as "SCENE", out as "OUT", stride as "--every N" }
 
 const table_name = "warnings.txt"
 
+// Only these functions change the folder, and each says what it may do.
+claim never uses files except [
+  files.read,
+  io.make_folders,
+  io.lock,
+  clear_earlier_run,
+  save_frame,
+  save_tables,
+]
+
+// Every frame that's drawn is of the site that ranks first, on one of that site's own trips.
+claim before save_frame(_, trip, site, described, built, _) {
+  any survey.run(surveyed, world_used) returned findings {
+    identical(surveyed, described)
+      and identical(world_used, built)
+      and findings.size > 0
+      and identical(site, findings[0].site)
+      and (identical(trip, findings[0].outbound) or identical(trip, findings[0].inbound))
+  }
+}
+
+// The survey is of the scene that was read, in the world that was built from it.
+claim before survey.run(described, built) {
+  last read_scene returned parsed
+    and identical(parsed, described)
+    and identical(built, World(described))
+}
+
+fn path_in(out: Path, name: Str) -> Path { "{out}/{name}" }
+
 fn read_scene(path: Path) -> Scene {
   source = io.read(path) catch e { fail InvalidScene { message: "{e}" } }
   scene.parse(source)
@@ -32,14 +62,37 @@ fn read_scene(path: Path) -> Scene {
 // An earlier run's frames may be of another site, so they can't stay. Its table goes first, and the
 // new one is saved last, so that a folder with a table is complete.
 fn clear_earlier_run(out: Path, scene_path: Path) {
+  claim never uses files except [files.read, io.remove]
+  claim before io.remove(path, _) {
+    any io.list_names(_) returned names {
+      any name in names {
+        path == path_in(out, name) and (name == table_name or frames.is_file_name(name))
+      }
+    }
+  }
+
   names = io.list_names(out)
   earlier =
     names.filter(name => name == table_name) + names.filter(name => frames.is_file_name(name))
-  if earlier.any(name => io.is_same_file("{out}/{name}", scene_path)) {
+  if earlier.any(name => io.is_same_file(path_in(out, name), scene_path)) {
     fail InvalidScene { message: "the scene has an output's name, and would be overwritten" }
   }
 
-  for name in earlier { io.remove("{out}/{name}", durable: name == table_name) }
+  for name in earlier { io.remove(path_in(out, name), durable: name == table_name) }
+}
+
+fn save_frame(frame: Size, trip: Trip, site: Site, described: Scene, built: World, out: Path) {
+  spec lobster = built.statue_at(site, described.landmark.height)
+  proved require frame < trip.pixels.size
+  proved require survey.is_measured(trip, lobster, trip.drive.direction, described, built)
+  claim never uses files except [io.save]
+  claim before io.save(path, bytes, _) {
+    path == path_in(out, frames.file_name(trip.drive.direction, frame))
+      and bytes == frames.draw(frame, trip, site, described, built).to_ppm()
+  }
+
+  drawn = frames.draw(frame, trip, site, described, built)
+  io.save(path_in(out, frames.file_name(trip.drive.direction, frame)), drawn.to_ppm())
 }
 
 fn save_frames(best: Finding, described: Scene, built: World, options: Options) {
@@ -51,9 +104,17 @@ fn save_frames(best: Finding, described: Scene, built: World, options: Options) 
   stride = options.stride else described.view.frames_per_second
   for trip in [best.outbound, best.inbound] {
     _ = cores.map(frames.to_save(trip, stride), frame => {
-      drawn = frames.draw(frame, trip, best.site, described, built)
-      io.save("{out}/{frames.file_name(trip.drive.direction, frame)}", drawn.to_ppm())
+      save_frame(frame, trip, best.site, described, built, out)
     })
+  }
+}
+
+fn save_tables(tables: Str, out: Path) { io.save(path_in(out, table_name), tables) }
+
+// The table that's saved is the survey's, and it comes after all the frames.
+claim before save_tables(tables, _) {
+  save_frames returned _ and any survey.run(described, _) returned findings {
+    tables == report.tables(findings, described)
   }
 }
 
@@ -68,7 +129,7 @@ fn run(options: Options) {
   _lock = io.lock("{out}/")  // Two runs at once would mix their frames.
   clear_earlier_run(out, options.scene.path())
   save_frames(findings[0], described, built, options)
-  io.save("{out}/{table_name}", tables)
+  save_tables(tables, out)
   io.write_stdout(tables)
 }
 
