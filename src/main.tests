@@ -120,3 +120,87 @@ test "two runs at once leave the frames of just one" with scenarios {
     expect saved("inbound") == [0, 1, 4, 7] or saved("inbound") == [0, 4, 8]
   })
 }
+
+const lawn = `{"name": "Lawn", "at": 85, "offset": 7}`
+const shed = `{"name": "Shed", "at": 50, "offset": -15}`
+
+// The first two tie, with 3 s outbound and 0.5 s inbound. The third ties with them only outbound.
+const rivals: List<Text> = [
+  lawn,
+  `{"name": "Verge", "at": 84, "offset": 6}`,
+  `{"name": "End", "at": 100, "offset": 7}`,
+  shed,
+]
+
+fn scene_with(sites: [Text]) -> Text { small_scene.replace("{shed}, {lawn}", sites.join(", ")) }
+
+// Each frame that a trip could have, outbound and then inbound, or none where it isn't saved.
+fn frames_in(folder: Str) -> List<List<u8>?> {
+  ["outbound", "inbound"].flat_map(direction => List.filled_by(10, frame => {
+    read_file_bytes("{folder}/{direction}-{frame.zero_pad(5)}.ppm")
+  }))
+}
+
+// The red pixels above the caption.
+fn lobster_pixels(ppm: [u8]) -> Int {
+  levels = ppm.strip_prefix("P6\n160 108\n255\n") else panic("expected a PPM's header")
+  levels[..3 * 160 * 90].chunks(3).list().count(pixel => 2 * Int(pixel[0]) > 3 * Int(pixel[1]))
+}
+
+test "in any order of sites, the files show the pixels that won" with scenarios {
+  order = each([0, 1, 2, 3], [1, 0, 3, 2], [3, 2, 1, 0], [2, 3, 0, 1], [3, 2, 0, 1], [2, 1, 3, 0])
+  winner = rivals[order.first_where(site => site < 2) else panic("each order has all four")]
+  with_tool(() => {
+    write_file("all.json", scene_with(order.map(site => rivals[site])))
+    write_file("alone.json", scene_with([winner]))
+    together = run_command("all.json all --every 1").stdout
+    alone = run_command("alone.json alone --every 1").stdout
+    expect together.lines()[3].words().list() == alone.lines()[3].words().list()
+    expect frames_in("all") == frames_in("alone")
+
+    described = scene.parse(scene_with([winner]))
+    best = survey.run(described, World(described))[0]
+    expect frames_in("all").filter_map(ppm => ppm).map(ppm => lobster_pixels(ppm))
+      == (best.outbound.pixels + best.inbound.pixels).map(count => Int(count))
+  })
+}
+
+fn results_in(folder: Str) -> (Text?, List<List<u8>?>) {
+  (read_file("{folder}/warnings.txt"), frames_in(folder))
+}
+
+// Leaves the results of two runs in old/ and new/. Their sites differ, and the old one saves more
+// frames.
+fn run_two_scenes() {
+  tiny = small_scene.replace(`160, "height": 90`, `32, "height": 18`)
+  write_file("old.json", tiny.replace("{shed}, ", ""))
+  write_file("new.json", tiny.replace(", {lawn}", ""))
+  expect run_command("old.json old --every 20").exit_code == 0
+  expect run_command("new.json new --every 20").exit_code == 0
+}
+
+test "two scenes at once leave the table and the frames of the same one" with scenarios {
+  with_tool(() => {
+    run_two_scenes()
+    one = start_command("old.json out --every 20")
+    other = start_command("new.json out --every 20")
+    expect one.wait_for_exit(1m) == 0 and other.wait_for_exit(1m) == 0
+    expect results_in("out") == results_in("old") or results_in("out") == results_in("new")
+  })
+}
+
+test "whatever fails, a folder with a table has just that table's frames" with scenarios {
+  set_time_limit(120s)
+  with_tool(() => {
+    run_two_scenes()
+    (earlier, later) = (results_in("old"), results_in("new"))
+
+    exit_code = simulate(() => run_command("new.json old --every 20").exit_code)
+    left = results_in("old")
+    expect left.0 is none or left == earlier or left == later
+    if exit_code == 0 { expect left == later }
+
+    expect run_command("new.json old --every 20").exit_code == 0
+    expect results_in("old") == later
+  })
+}
