@@ -85,3 +85,18 @@ test "passing over clusters loses no pixel" (seed: u32) {
   camera = Camera(origin, scatter(edit rng, 1), 24, 16, 10 + 130 * rng.float())
   expect_rays_agree(camera, camera.view, clusters, triangles)
 }
+
+// The sphere may be anywhere, even around the eye.
+test "a cluster's bounds hold every pixel whose ray meets its sphere" (seed: u32) {
+  var rng = random.new(u64(seed))
+  camera = Camera(origin, scatter(edit rng, 1), 48, 32, 10 + 130 * rng.float())
+  (center, radius) = (scatter(edit rng, 10), 8 * rng.float())
+  bounds = camera.bounds_of(Cluster { center, radius, triangles: [] })
+  for y in 0..32 {
+    for x in 0..48 {
+      way = camera.ray(x, y).normalize_or_zero()
+      closest = way * max(center.dot(way), 0)
+      if (closest - center).length() < radius { expect bounds is some(held) and held.has(x, y) }
+    }
+  }
+}

@@ -141,3 +141,19 @@ test "the check allows for rounding on a long road, and at its very ends" {
   trip = Drive(described, each(Direction.all))
   expect (F64(trip.places.size) / F64(described.view.frames_per_second)).is_near(672.72, 2)
 }
+
+test "the driver's eye, lane and view are the scene's, and tilt with the road" {
+  var described = scene_of(plan_of([stretch(100, rise: 20)]), 50)
+  described.road.width = 12
+  described.view = scene.View { width: 101, height: 41, field_of_view: 90, eye_height: 2.5 }
+  direction = each(Direction.all)
+  trip = Drive(described, direction)
+  driver = trip.camera_at(trip.turnoff, described, Road(described.road))
+  expect (driver.eye - Point { x: 50, y: -3 * direction.sign, z: 12.5 }).length() < 1e-9
+  expect (driver.view.width(), driver.view.height()) == (101, 41)
+
+  // The outermost pixels' centers are half a pixel inside the 90 degrees.
+  ahead = driver.ray(50, 20)
+  expect (ahead.z / ahead.x).is_near(0.2, 1e-9) and ahead.x * direction.sign > 0
+  expect (driver.ray(100, 20) - ahead).length().is_near(50 / 50.5, 1e-9)
+}

@@ -56,3 +56,12 @@ test "things stand on the ground that's drawn" {
     expect land.under(inside).z.is_near(inside.z, 1e-6)
   }
 }
+
+test "where two hills overlap, the taller wins" {
+  (tall, low) = (
+    Hill { at: 200, offset: 150, height: 20, radius: 100 },
+    Hill { at: 200, offset: 150, height: 8, radius: 60 },
+  )
+  land = Ground(Road(plan_of([stretch(400)])), each([tall, low], [low, tall]))
+  expect land.height_at(200, -150).is_near(20, 0.2)
+}

@@ -56,6 +56,14 @@ test "it prints and saves the tables, with a frame for each second" with scenari
   })
 }
 
+test "a frame is saved for each second at any frame rate" with scenarios {
+  with_tool(() => {
+    write_file("faster.json", small_scene.replace(`second": 2`, `second": 4`))
+    expect run_command("faster.json out").exit_code == 0
+    expect saved("outbound") == [0, 4, 8, 11, 12, 16]
+  })
+}
+
 test "the frames are the best site's" with scenarios {
   with_tool(() => {
     alone = small_scene.replace(`{"name": "Shed", "at": 50, "offset": -15}, `, "")

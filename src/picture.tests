@@ -7,6 +7,9 @@ test "a PPM has its header, and then three bytes for each pixel" {
   expect picture.to_ppm() == "P6\n2 1\n255\nABCdef".bytes
 }
 
+// The lobster's dark eyes are its least red part, and still redder than the yellow center line.
+fn is_red(pixel: Pixel) -> Bool { F64(pixel[0]) > 1.5 * F64(pixel[1]) }
+
 test "the sky is blue, the road is gray, and the red pixels are the ones that were counted" {
   described = scene_of(plan_of([stretch(300)]), 200)
   built = World(described)
@@ -17,9 +20,7 @@ test "the sky is blue, the road is gray, and the red pixels are the ones that we
   (sky, road) = (pixels[320], pixels[359 * 640 + 320])
   expect sky[2] > 200 and sky[2] >= sky[0] and road.all(level => 70 < level < 110)
 
-  // The lobster's dark eyes are its least red part, and still redder than the yellow center line.
-  expect pixels.count(pixel => F64(pixel[0]) > 1.5 * F64(pixel[1]))
-    == built.count_pixels(statue, driver)
+  expect pixels.count(is_red) == built.count_pixels(statue, driver)
 }
 
 test "haze never hides a lobster that's counted, however far off it is" {
@@ -40,4 +41,16 @@ test "haze never hides a lobster that's counted, however far off it is" {
   }
 
   expect standing_out > 0 and standing_out == built.count_pixels(giant, driver)
+}
+
+test "a lobster on the driver's right is on the picture's right, above the horizon" {
+  var described = scene_of(plan_of([stretch(300)]), 200)
+  described.sites[0].lift = 2
+  built = World(described)
+  driver = Drive(described, :outbound).camera_at(70, described, built.route)
+  pixels = of_view(built.render(built.statue_at(described.sites[0], 8), driver), driver).pixels
+  expect pixels.any(is_red)
+  for index, pixel in pixels {
+    if is_red(pixel) { expect index % 640 > 320 and index / 640 < 180 }
+  }
 }

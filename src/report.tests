@@ -50,3 +50,11 @@ test "the tables show each site's warning, and what became of each sighting" {
 
 expect seconds(37, 10) == "3.7"
 expect seconds(37, 30) == "1.23"
+
+test "a sighting is noticed from just the time that the scene gives" {
+  var described = scene_of(plan_of([stretch(100)]), 50)
+  described.landmark.seconds_to_notice = 0.3
+  expect is_noticed(3, described) and not is_noticed(2, described)
+  described.view.frames_per_second = 30
+  expect is_noticed(9, described) and not is_noticed(8, described)
+}

@@ -127,3 +127,39 @@ test "the count is a ray caster's, with hills, trees, barns and a post in the wa
 
   expect partly_hidden >= 20
 }
+
+fn corners_of(clusters: [Cluster], is_landmark: Bool) -> List<Point> {
+  clusters
+    .flat_map(cluster => cluster.triangles)
+    .filter(piece => piece.surface.is_landmark == is_landmark)
+    .flat_map(piece => [piece.a, piece.b, piece.c])
+}
+
+fn highest(corners: [Point]) -> Point {
+  corners.max_by(corner => corner.z) else panic("no corners")
+}
+
+fn lowest(corners: [Point]) -> Point { corners.min_by(corner => corner.z) else panic("no corners") }
+
+test "the lobster stands on the land at its site, on a post as tall as its lift" {
+  built =
+    World(Scene { ..open_road(), hills: [Hill { at: 200, offset: 60, height: 20, radius: 50 }] })
+  lift = each(0.0, 6.0)
+  statue = built.statue_at(Site { name: "Hilltop", at: 200, offset: 60, lift }, 9)
+  (lobster, post) = (corners_of(statue.clusters, true), corners_of(statue.clusters, false))
+  foot = lowest(lobster)
+  expect (foot - Point { x: 200, y: -60, z: 20 + lift }).length() < 0.5
+  expect highest(lobster).z.is_near(foot.z + 9, 1e-9)
+  expect post.is_empty() == (lift == 0)
+  if lift > 0 {
+    expect highest(post).z.is_near(foot.z, 1e-9) and lowest(post).z < foot.z - lift
+  }
+}
+
+test "a tree has its own place, height and kind" {
+  (kind, crown) = each((scene.TreeKind.pine, 0.25), (scene.TreeKind.maple, 0.35))
+  built = World(Scene { ..open_road(), trees: [Trees { at: 80, offset: -30, height: 20, kind }] })
+  tree = corners_of(built.scenery, false).filter(corner => corner.z > 1)
+  expect (highest(tree) - Point { x: 80, y: 30, z: 20 }).length() < 0.2
+  expect tree.max_by(corner => corner.x) is some(edge) and edge.x.is_near(80 + 20 * crown, 1e-6)
+}
