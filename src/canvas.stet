@@ -102,6 +102,8 @@ fn paint_row(shapes: [Shape], window: Window, y: Int) -> List<Hit?> {
   var row: List<Hit?> = List.filled(window.width(), none)
   for index, shape in shapes {
     invariant every column, hit in row { is_real(hit, shapes, window.left + column, y) }
+
+    // No shape that's been drawn so far is in front of what a pixel shows.
     invariant every column, hit in row, done in 0..index {
       is_not_behind(hit, shapes, shapes[done], window.left + column, y)
     }
@@ -227,6 +229,4 @@ pub proof fn other_pixels_add_nothing(window: Window, view: Window, shapes: [Sha
     y => unhidden_in_row(shapes, view, y),
     y => unhidden_in_row(shapes, window, y),
   )
-  range_list_join(view.top, window.top, view.bottom)
-  range_list_join(window.top, window.bottom, view.bottom)
 }

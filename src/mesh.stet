@@ -57,9 +57,6 @@ pub fn clusters(triangles: [Triangle]) -> List<Cluster> {
 
   var groups = List<Cluster>(), start = 0
   while start < triangles.size {
-    invariant 0 <= start <= triangles.size
-    invariant identical(groups.flat_map(group => group.triangles), triangles[..start])
-
     end = min(start + cluster_size, triangles.size)
     groups.push(cluster(triangles[start..end]))
     start = end

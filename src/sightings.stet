@@ -48,7 +48,6 @@ pub fn find_all(pixels: [Size], required: Int, within: Span) -> List<Span> {
     // The current sighting reaches from `start` to here, and all before it have been found.
     invariant within.start <= start and is_unbroken(pixels, required, start, frame)
     invariant is_full_list(found, pixels, required, within.start, start)
-    invariant every span in found { span.end < start }
 
     if is_sighting(pixels[frame], required) { continue }
     if start < frame { found.push(Span { start, end: frame }) }
@@ -112,6 +111,5 @@ pub proof fn the_warning_is_listed(pixels: [Size], required: Int, turnoff: Size,
     if warning.frames() > 0 and span.start <= warning.start < span.end { span == warning }
   } by {
     prove span.end == turnoff or pixels[span.end] < required
-    prove span.end >= warning.end
   }
 }

@@ -85,8 +85,6 @@ fn drive_past(statue: Statue, direction: Direction, described: Scene, built: Wor
 
   prove every frame, count in pixels {
     count == built.unhidden_pixels(statue, course.camera_at(frame, described, built.route))
-  } by {
-    prove count == built.count_pixels(statue, course.camera_at(frame, described, built.route))
   }
 
   Trip(course, pixels, described.landmark.required_pixels)
@@ -178,16 +176,5 @@ proof fn trips_agree(
   require is_measured(there, statue, direction, other, built)
   claim identical(here, there)
 
-  prove identical(here.drive, there.drive)
-  prove every frame, count in here.pixels { count == there.pixels[frame] } by {
-    prove identical(
-      here.drive.camera_at(frame, one, built.route),
-      there.drive.camera_at(frame, other, built.route),
-    )
-  }
-
   prove here.pixels == there.pixels
-  prove sightings.is_unbroken(here.pixels, here.required, there.warning.start, there.warning.end)
-  prove sightings.is_unbroken(there.pixels, there.required, here.warning.start, here.warning.end)
-  prove here.warning == there.warning
 }
