@@ -23,6 +23,7 @@
   frame is already too late, so a sighting that runs past the turnoff is listed in two parts.
 - Sites that tie in both directions keep the scene's order. If none is seen in time, the frames are
   therefore the first site's. Of a trip's equally long sightings, the earlier is its longest.
+- A pixel where something else is exactly as near as the lobster doesn't count.
 - Speed changes at once where stretches meet, and drivers don't slow down for the turnoff.
 - The driver looks the way the car points, so the lobster can vanish off the side of the view.
 - Only what's described is there. The stand has to be listed as a barn to hide anything, and a

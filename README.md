@@ -48,17 +48,39 @@ seconds, and one 50 km stretch over a minute.
 
 ## What's proved and what's tested
 
-Proved, for every input:
-- Each pixel shows the nearest of the projected triangles that cover it, and isn't taken for the
-  lobster's if something there is in front of the lobster. Projecting the triangles, their depths
-  and adding up the pixels are only tested.
-- Given each frame's count, a direction's warning is a run of frames that all reach the required
-  count, it ends by the turnoff, and no such run is longer. Frames from the turnoff on can't change
-  its length. Which frame is the turnoff's is only tested.
-- Every site is ranked once, and never below a site with a shorter warning. Ties are only tested.
+Proved, for every run that gets as far as an answer:
+- Each pixel shows the nearest of the projected triangles that cover it. A frame's count is the
+  number of pixels in the whole view where the lobster is nearer than everything else, though only
+  a small window is drawn to find it. No ground, road, tree, barn or post is taken for the lobster.
+  Building and projecting the triangles, with their bounds and depths, is only tested.
+- Each site has two trips, one in each direction, with the counts for the lobster that's built for
+  that site. Placing the lobster and the driver's eye is only tested.
+- A direction's warning is a run of frames that all reach the required count, it ends by the
+  turnoff's frame, no such run is longer, and none as long is earlier. Frames from the turnoff's on
+  can't change its length.
+- A trip's list of sightings has every frame that reaches the count and no other, in order, and
+  splits a sighting only at the turnoff. The warning is one of them, unless it's empty. Writing
+  them and the ranking out as tables is only tested.
+- Every site is ranked once, and never below a site with a shorter warning. Ties go by the other
+  direction, and then by the scene's order.
+- Adding, removing or reordering other sites changes none of a site's counts or warnings.
+- Every frame that's saved is of the site that ranks first. Its file has the view that was counted,
+  pixel for pixel, above the caption. The colors, and so that the lobster stands out, are only
+  tested, and so is the choice of frames.
+- The tables that are saved are this survey's, and are saved only after the frames. A run removes
+  only warnings.txt and files with a frame's name. Telling a frame's name is only tested.
 
-Checked on every saved frame: it shows just as many of the lobster's pixels as were counted for it.
+Checked on every run, which stops with a panic if one fails:
+- In every frame before the turnoff's, the driver is still short of the turnoff. The driver gets to
+  each frame's place within 0.1 ms of that frame's time, across changes of speed, and less than a
+  frame is left out at each end of the trip, to the same 0.1 ms. Which speed applies to a stretch is
+  only tested.
+- The whole view of each saved frame has the count that was measured for it.
 
-Only tested: the projection (against a ray caster), the shapes of the road, land and objects, the
-timing, reading scenes, the tables and their list of sightings, the pictures, that the frames are the
-best site's, and that sites don't affect each other.
+Only tested:
+- The projection and whole scenes' counts, against a ray caster, and the timing, against a driver
+  who's timed meter by meter.
+- The shapes and places of the road, land and objects, reading scenes, the tables, the colors and
+  the captions. The lobster's red pixels are counted in the saved files.
+- That a folder with a table has just that table's frames, after a kill, a power cut, a failing disk
+  or two runs at once.
