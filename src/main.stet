@@ -109,7 +109,14 @@ fn save_frames(best: Finding, described: Scene, built: World, options: Options) 
   }
 }
 
-fn save_tables(tables: Str, out: Path) { io.save(path_in(out, table_name), tables) }
+fn save_tables(tables: Str, out: Path) {
+  claim never uses files except [io.save]
+  claim before io.save(path, bytes, _) {
+    path == path_in(out, table_name) and bytes == tables.bytes
+  }
+
+  io.save(path_in(out, table_name), tables)
+}
 
 // The table that's saved is the survey's, and it comes after all the frames.
 claim before save_tables(tables, _) {
