@@ -65,3 +65,27 @@ test "where two hills overlap, the taller wins" {
   land = Ground(Road(plan_of([stretch(400)])), each([tall, low], [low, tall]))
   expect land.height_at(200, -150).is_near(20, 0.2)
 }
+
+fn Ground.corners(self) -> List<Point> {
+  @triangles().flat_map(piece => [piece.a, piece.b, piece.c])
+}
+
+type FewRoads = Int where 0 <= it < 30
+
+test "the land beside a steady slope is that slope, and is level beyond its ends" (seed: FewRoads) {
+  var rng = random.new(u64(seed))
+  (length, grade) = (samples.between(edit rng, 10, 600), samples.between(edit rng, -0.3, 0.3))
+  land = Ground(Road(plan_of([stretch(length, rise: grade * length)])), [])
+  for corner in land.corners() {
+    expect (corner.z + roadbed_depth).is_near(grade * corner.x.clamp(0, length), 1e-6)
+  }
+}
+
+test "with no hills, the land is never above or below all of the road" (seed: FewRoads) {
+  var rng = random.new(u64(seed))
+  land = Ground(Road(samples.wild_plan(edit rng)), [])
+  heights = land.spots.map(spot => spot.position.z).sorted_by(height => height)
+  for corner in land.corners() {
+    expect heights[0] - 1e-6 <= corner.z + roadbed_depth <= heights[heights.size - 1] + 1e-6
+  }
+}
