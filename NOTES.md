@@ -28,9 +28,10 @@
 - The driver looks the way the car points, so the lobster can vanish off the side of the view.
 - Only what's described is there. The stand has to be listed as a barn to hide anything, and a
   sighting that's "in view from the start" might be longer if more road were described.
-- The land follows the road's heights out to both sides. Hills are added on top, where the taller
-  of two wins, and the road is cut through them. Where the road crosses itself, the upper part is a
-  bridge.
+- The land follows the road's heights out to both sides, and levels off beyond its ends. Crests and
+  dips soften with distance from the road, but a straight, steady slope doesn't.
+- Hills are added on top, where the taller of two wins, and the road is cut through them. Where the
+  road crosses itself, the upper part is a bridge.
 - The lobster faces along the road at its site. Its post doesn't count, foliage is solid, and haze
   hides nothing. In the frames, haze stops thickening on the lobster at about 1.4 km.
 - A site, tree or barn is refused if its `offset` puts it on the road at its own `at`. One that lands

@@ -28,7 +28,8 @@ fn Mound.height_at(self, place: MapPoint) -> F64 {
   if out < 1 { @height * (1 + (pi * out).cos()) / 2 } else { 0 }
 }
 
-pub type Ground { spots: List<Spot>, verge: F64, mounds: List<Mound> }
+// The spots are evenly spaced along the road's `length`.
+pub type Ground { spots: List<Spot>, length: F64, verge: F64, mounds: List<Mound> }
 
 pub fn Ground.new(route: Road, hills: [Hill]) -> Ground {
   mounds = hills.map(hill => Mound {
@@ -37,22 +38,43 @@ pub fn Ground.new(route: Road, hills: [Hill]) -> Ground {
     radius: hill.radius,
   })
 
-  Ground { spots: route.spots(finest), verge: route.width / 2 + finest, mounds }
+  Ground {
+    spots: route.spots(finest),
+    length: route.length,
+    verge: route.width / 2 + finest,
+    mounds,
+  }
+}
+
+// The land's height without its hills. It's a mean of the road's heights, in which the nearest
+// count for far more.
+fn Ground.base_height(self, place: MapPoint) -> F64 {
+  var heights = 0.0, indexes = 0.0, aheads = 0.0, weights = 0.0
+  for index, spot in @spots {
+    away = place - spot.position.xy()
+    squared = 1 + away.length_squared()
+    weight = 1 / (squared * squared * squared)
+    heights += weight * spot.position.z
+    indexes += weight * F64(index)
+    aheads += weight * away.dot(spot.ahead)
+    weights += weight
+  }
+
+  // Near an end, more of the road lies to one side, so the mean belongs to the point `at`, and
+  // `place` is `ahead` of that. Going as far toward the end's height keeps a slope from sagging.
+  last = @spots.size - 1
+  (height, ahead) = (heights / weights, aheads / weights)
+  at = indexes / weights / F64(last) * @length
+  (end, to_end) = if ahead > 0 { (@spots[last], @length - at) } else { (@spots[0], at) }
+  share = if ahead.abs() < to_end { ahead.abs() / to_end } else { 1.0 }
+  height + share * (end.position.z - height)
 }
 
 // The land's height as if no road had been graded through it.
 fn Ground.natural_height(self, place: MapPoint) -> F64 {
-  var total = 0.0, weights = 0.0
-  for spot in @spots {
-    squared = 1 + (place - spot.position.xy()).length_squared()
-    weight = 1 / (squared * squared * squared)
-    total += weight * spot.position.z
-    weights += weight
-  }
-
   var tallest = 0.0
   for mound in @mounds { tallest = max(tallest, mound.height_at(place)) }
-  total / weights + tallest
+  @base_height(place) + tallest
 }
 
 // The road's closest point each time that it comes toward `place` and leaves again.

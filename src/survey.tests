@@ -43,9 +43,10 @@ test "a barn that blocks the view for a while splits a sighting in two" {
 test "a steady climb has no crest to hide a site, wherever its description stops" {
   length = each(600.0, 1200.0)
   var described = scene_of(plan_of([stretch(length, rise: length / 10)]), 590)
-  described.landmark = scene.Landmark { height: 6, required_pixels: 10 }
+  described.landmark = scene.Landmark { height: 6, required_pixels: 160 }
+  described.view = View { width: 2560, height: 1440 }  // A few pixels would be a noisy measure.
   described.sites = [Site { name: "Top field", at: 600, offset: 150 }]
 
-  // Level ground gives 10.2 s, and the slope costs a little of that.
-  expect 90 <= run(described, World(described))[0].outbound.warning.frames() <= 102
+  // Level ground gives 13.1 s.
+  expect 120 <= run(described, World(described))[0].outbound.warning.frames() <= 132
 }
