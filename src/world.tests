@@ -163,3 +163,13 @@ test "a tree has its own place, height and kind" {
   expect (highest(tree) - Point { x: 80, y: 30, z: 20 }).length() < 0.2
   expect tree.max_by(corner => corner.x) is some(edge) and edge.x.is_near(80 + 20 * crown, 1e-6)
 }
+
+test "a steep hill beside the road hides all that's behind it" {
+  // The hill's foot is 10 m from the center line. It stands half way to the lobster, so its 40 m
+  // hide about 79 m there.
+  var described = scene_of(plan_of([stretch(400)]), 300)
+  described.sites = [Site { name: "Tower", at: 340, offset: 78, lift: 62 }]
+  expect pixels_at(described, 0) > 0
+  described.hills = [Hill { at: 170, offset: 40, height: 40, radius: 30 }]
+  expect pixels_at(described, 0) == 0
+}
