@@ -30,8 +30,9 @@
   sighting that's "in view from the start" might be longer if more road were described.
 - The land follows the road's heights out to both sides, and levels off beyond its ends. Crests and
   dips soften with distance from the road, but a straight, steady slope doesn't.
-- Hills are added on top, where the taller of two wins, and the road is cut through them. Where the
-  road crosses itself, the upper part is a bridge.
+- Hills are added on top, where the taller of two wins, and the road is cut through them with a 4 m
+  verge. A hill loses no more height than it has there. Where the road crosses itself, the upper
+  part is a bridge.
 - The lobster faces along the road at its site. Its post doesn't count, foliage is solid, and haze
   hides nothing. In the frames, haze stops thickening on the lobster at about 1.4 km.
 - A site, tree or barn is refused if its `offset` puts it on the road at its own `at`. One that lands

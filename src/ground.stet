@@ -46,8 +46,8 @@ pub fn Ground.new(route: Road, hills: [Hill]) -> Ground {
   }
 }
 
-// The land's height without its hills. It's a mean of the road's heights, in which the nearest
-// count for far more.
+// The land's height with no hills, cuttings or banks. It's a mean of the road's heights, in which
+// the nearest count for far more.
 fn Ground.base_height(self, place: MapPoint) -> F64 {
   var heights = 0.0, indexes = 0.0, aheads = 0.0, weights = 0.0
   for index, spot in @spots {
@@ -70,13 +70,6 @@ fn Ground.base_height(self, place: MapPoint) -> F64 {
   height + share * (end.position.z - height)
 }
 
-// The land's height as if no road had been graded through it.
-fn Ground.natural_height(self, place: MapPoint) -> F64 {
-  var tallest = 0.0
-  for mound in @mounds { tallest = max(tallest, mound.height_at(place)) }
-  @base_height(place) + tallest
-}
-
 // The road's closest point each time that it comes toward `place` and leaves again.
 fn Ground.passes(self, place: MapPoint) -> List<Point> {
   var found = List<Point>(), previous = @spots[0].position, was_ahead = 0.0
@@ -94,16 +87,39 @@ fn Ground.passes(self, place: MapPoint) -> List<Point> {
   found
 }
 
+// How far the road cuts into the mound, on the way from each of its passes to `place`.
+fn Ground.depth_of_cut(self, mound: Mound, passes: [Point], place: MapPoint) -> F64 {
+  var deepest = 0.0
+  for closest in passes {
+    distance = (place - closest.xy()).length()
+    edge = if distance <= @verge { place } else { closest.xy().mix(place, @verge / distance) }
+    deepest = max(deepest, mound.height_at(edge))
+  }
+
+  deepest
+}
+
 // Where two parts of the road disagree, the lower one wins, so that neither is buried.
 fn Ground.corner_at(self, place: MapPoint) -> Point {
+  passes = @passes(place)
   var floor = -F64.infinity(), ceiling = F64.infinity()
-  for closest in @passes(place) {
+  for closest in passes {
     slack = max((place - closest.xy()).length() - @verge, 0) * bank_slope
     floor = max(floor, closest.z - slack)
     ceiling = min(ceiling, closest.z + slack)
   }
 
-  Point.of(place, min(max(@natural_height(place), floor), ceiling) - roadbed_depth)
+  bare = min(max(@base_height(place), floor), ceiling)
+  var height = bare
+  for mound in @mounds {
+    // A hill is cut back to the bank, but loses no more height than it has at the road. So one
+    // that's steeper than the bank, and clear of the road, stands whole.
+    top = bare + mound.height_at(place)
+    lowest = top - @depth_of_cut(mound, passes, place)
+    height = max(height, max(min(top, ceiling), lowest))
+  }
+
+  Point.of(place, height - roadbed_depth)
 }
 
 // The longest side that a triangle may have here.

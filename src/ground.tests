@@ -117,3 +117,16 @@ test "a hill loses no more height than the road goes through" (seed: u16) {
     }
   }
 }
+
+test "even the steepest hill beside the road never buries the driver" (seed: u16) {
+  var rng = random.new(u64(seed))
+  route = Road(samples.wild_plan(edit rng))
+  at = route.length * rng.float()
+  (offset, radius) = (samples.between(edit rng, -30, 30), samples.between(edit rng, 5, 30))
+  land = Ground(route, [Hill { at, offset, height: 500, radius }])
+  for _ in 0..10 {
+    near = (at + samples.between(edit rng, -radius, radius)).clamp(0, route.length)
+    lane = route.spot(near).beside(samples.between(edit rng, -1.75, 1.75))
+    expect land.under(lane).z < lane.z + 0.5
+  }
+}
