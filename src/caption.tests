@@ -33,3 +33,19 @@ test "the timeline colors each frame by what it earned, and marks the present an
   for frame, outcome in outcomes { expect timeline[2 * frame + 1] == outcome.color }
   expect timeline[8] == ink and timeline[12] == turnoff_color and captioned.height == 19
 }
+
+// The caption of the frame with 456 pixels, as far as the last character that has any ink.
+fn words_shown(width: Size) -> Text {
+  view = Picture { width, height: 0, pixels: [] }
+  trip = sample_trip(:outbound)
+  var characters = 0
+  for index, pixel in add_below(view, 2, trip, 2).pixels[..8 * width] {
+    if pixel == ink { characters = max(characters, (index % width - 2) / 4 + 1) }
+  }
+
+  words_for(2, trip, 2)[..characters]
+}
+
+test "a narrow frame doesn't show 456 pixels as 45" {
+  expect words_shown(129) == "OUTBOUND   2.0 S TO TURNOFF"
+}
