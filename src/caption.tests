@@ -49,3 +49,17 @@ fn words_shown(width: Size) -> Text {
 test "a narrow frame doesn't show 456 pixels as 45" {
   expect words_shown(129) == "OUTBOUND   2.0 S TO TURNOFF"
 }
+
+test "at any width, a caption has as many whole phrases as fit, and no part of another" {
+  width = each(16..260)
+  wholes: List<Text> = [
+    "",
+    "OUTBOUND",
+    "OUTBOUND   2.0 S TO TURNOFF",
+    "OUTBOUND   2.0 S TO TURNOFF   456 PIXELS",
+    "OUTBOUND   2.0 S TO TURNOFF   456 PIXELS   SEEN",
+  ]
+
+  // There's a margin of two dots, and the last character needs no gap after it.
+  expect words_shown(width) == wholes.last_where(words => 2 + 4 * words.size - 1 <= width)
+}
