@@ -41,4 +41,4 @@
   So are grades over 30%, bends on a radius under 15 m and offsets over 2 km.
 - A run removes the earlier warnings.txt and frames from its folder, and nothing else. It saves
   warnings.txt last, so a folder that has one is complete. Runs that share a folder take turns.
-- The caption's words are cut off in a view that's under about 240 pixels wide.
+- In a view that's under about 240 pixels wide, the caption leaves out the phrases that don't fit.

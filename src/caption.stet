@@ -50,12 +50,26 @@ fn outcome_of(frame: Size, trip: Trip) -> Outcome {
   if trip.warning.has(frame) { :longest } else { :shorter }
 }
 
+const gap = "   "
+
 fn words_for(frame: Size, trip: Trip, rate: FrameRate) -> Text {
   seen = if outcome_of(frame, trip) is :unseen { "not seen" } else { "seen" }
   pixels = trip.pixels[frame].with_noun("pixel", "pixels")
   seconds = report.seconds((trip.drive.turnoff - frame).abs(), rate)
   when = if frame < trip.drive.turnoff { "to" } else { "past" }
-  "{trip.drive.direction.name}   {seconds} s {when} turnoff   {pixels}   {seen}".upper_ascii()
+  "{trip.drive.direction.name}{gap}{seconds} s {when} turnoff{gap}{pixels}{gap}{seen}".upper_ascii()
+}
+
+// The phrases that fit in `room` characters. A number that's cut short would read as another.
+fn whole_phrases(words: Str, room: Int) -> Text {
+  var kept = ""
+  for phrase in words.split_text(gap) {
+    longer = if kept.is_empty() { "{phrase}" } else { "{kept}{gap}{phrase}" }
+    if longer.size > room { break }
+    kept = longer
+  }
+
+  kept
 }
 
 fn has_ink(words: Str, x: Size, y: Size) -> Bool {
@@ -90,7 +104,7 @@ pub fn add_below(view: Picture, frame: Size, trip: Trip, rate: FrameRate) -> Pic
   columns = view.width.ceil_div(dot)
   frames = trip.pixels.size
   strip = Strip {
-    words: words_for(frame, trip, rate),
+    words: whole_phrases(words_for(frame, trip, rate), (columns - 1) / 4),
     timeline: List.filled_by(columns, x => outcome_of(x * frames / columns, trip)),
     now: frame * columns / frames,
     turnoff: min(trip.drive.turnoff * columns / frames, columns - 1),
