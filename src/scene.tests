@@ -46,6 +46,13 @@ test "a misspelled field or a repeated name is refused" {
   expect refusal("Ditch", "Lawn") == `"sites[1].name": is already another site's`
 }
 
+test "a name that only looks new is refused too" {
+  (first, second) = each(("Lawn", "Lawn "), ("Caf\u{e9}", "Cafe\u{301}"))
+  expect parse(sample.replace("Lawn", first).replace("Ditch", second)) fails InvalidScene {
+    message: `"sites[1].name": is already another site's`,
+  }
+}
+
 test "a damaged scene is read or refused, with no panic or hang" (position: u16, new_byte: u8?) {
   var source = copy sample.bytes
   index = Int(position) % source.size
