@@ -38,7 +38,8 @@
 - A site, tree or barn is refused if its `offset` puts it on the road at its own `at`. One that lands
   on another part of a winding road is drawn there.
 - Unknown fields, repeated site names, and numbers outside the ranges in src/scene.stet are refused.
-  So are grades over 30%, bends on a radius under 15 m and offsets over 2 km.
+  So are grades over 30%, bends on a radius under 15 m and offsets over 2 km. Names are the same if
+  they differ only in case, in spaces at the ends or in how an accent was typed.
 - A run removes the earlier warnings.txt and frames from its folder, and nothing else. It saves
   warnings.txt last, so a folder that has one is complete. Runs that share a folder take turns.
 - In a view that's under about 240 pixels wide, the caption leaves out the phrases that don't fit.

@@ -3,6 +3,7 @@
 // A place is given by `at`, its distance along the road, and `offset`, its distance to the right of
 // the center line. Right and left are always those of an outbound driver.
 import json { Json }
+import unicode
 
 // The land is only built so far from the road, and these keep everything on it.
 pub const max_offset = 2000.0
@@ -135,9 +136,10 @@ fn Scene.check(self) {
     if trees.until is some(until) { @road.check_along("trees[{index}].until", until) }
   }
 
+  var names = Set<Text>()
   for index, site in @sites {
     @road.check_beside("sites[{index}]", site.at, site.offset)
-    if @sites[..index].any(earlier => earlier.name == site.name) {
+    if not names.add(unicode.name_key(site.name)) {
       fail InvalidScene { message: "\"sites[{index}].name\": is already another site's" }
     }
   }
