@@ -8,6 +8,19 @@
   time from first glimpse to turnoff.
 - **How long is "long enough to notice"?** The scene says, and it's 2 seconds by default. A shorter
   sighting is marked as too brief, but still ranks by its length.
+- **Is a stretch's `rise` an even grade?** It's a smooth curve from one joint's grade to the next,
+  so a long climb between level stretches is an S, whose top hides things. A lobster above an 800 m
+  climb of 60 m gets 13.5 s, and 20.5 s if the climb is given as 20 equal stretches. The alternative
+  is to keep the grade even, and round off only a few meters at each joint.
+- **Should something that reaches into the road be refused?** Only its `offset` at its own `at` is
+  checked, with a barn's width. So a site across a hairpin can stand on the road's other leg, and
+  win. And drivers pass through the boughs of a 12 m pine at offset 4.5, which halves a 14.3 s
+  warning. The alternatives are to refuse such a scene, or to warn.
+- **Should close results be called a tie?** They aren't. But at 40 required pixels, where the
+  lobster falls on the pixel grid moves a warning by about half a second, and at 10 by over 2 s.
+- **How long a road has to be quick?** The time to build the land grows with the square of the
+  road's length, so 20 km takes about 15 seconds and 50 km a minute or two. Frames are saved for the
+  whole trip, which is about 80 MB for each kilometer at 70 km/h, unless `--every` thins them.
 
 ## Rules that must always hold
 1. Nearer hills and objects always hide farther ones.
@@ -36,10 +49,12 @@
 - The lobster faces along the road at its site. Its post doesn't count, foliage is solid, and haze
   hides nothing. In the frames, haze stops thickening on the lobster at about 1.4 km.
 - A site, tree or barn is refused if its `offset` puts it on the road at its own `at`. One that lands
-  on another part of a winding road is drawn there.
+  on another part of a winding road, or only reaches over the road, is drawn there.
 - Unknown fields, repeated site names, and numbers outside the ranges in src/scene.stet are refused.
   So are grades over 30%, bends on a radius under 15 m and offsets over 2 km. Names are the same if
   they differ only in case, in spaces at the ends or in how an accent was typed.
 - A run removes the earlier warnings.txt and frames from its folder, and nothing else. It saves
   warnings.txt last, so a folder that has one is complete. Runs that share a folder take turns.
 - In a view that's under about 240 pixels wide, the caption leaves out the phrases that don't fit.
+- The timeline has at most 640 steps, and shows one frame for each. On a long road, a brief sighting
+  can fall between two steps, though the table still lists it.

@@ -42,9 +42,13 @@ and its `offset` is its distance right of the center line, or left if it's negat
 | each of `barns`, if any | `at`, `offset` | `length` 18, `width` 10, `height` 9 |
 | `view`, if given | | `width` 640 and `height` 360 in pixels, `field_of_view` 60, `eye_height` 1.2, `frames_per_second` 10 |
 
+The road's height curves smoothly from each stretch to the next. For a long, even grade, give its
+first and last 20 m as stretches of their own.
+
 Pixels are those of the view, so a view twice as wide needs four times the `required_pixels`. In the
-default view, a 10 m lobster has about 40 pixels at 400 m. On four cores, the example takes about 2
-seconds, and one 50 km stretch over a minute.
+default view, a 10 m lobster has about 40 pixels at 400 m. So few pixels make a warning uncertain by
+about half a second, so try more `width` and `height` if two sites are that close. On four cores,
+the example takes about 2 seconds, and one 50 km stretch over a minute.
 
 ## What's proved and what's tested
 
@@ -52,7 +56,8 @@ Proved, for every run that gets as far as an answer:
 - Each pixel shows the nearest of the projected triangles that cover it. A frame's count is the
   number of pixels in the whole view where the lobster is nearer than everything else, though only
   a small window is drawn to find it. No ground, road, tree, barn or post is taken for the lobster.
-  Building and projecting the triangles, with their bounds and depths, is only tested.
+  That the triangles are the described hills, trees and barns, with none left out, is only tested,
+  and so is projecting them, with their bounds and depths.
 - Each site has two trips, one in each direction, with the counts for the lobster that's built for
   that site. Placing the lobster and the driver's eye is only tested.
 - A direction's warning is a run of frames that all reach the required count, it ends by the
