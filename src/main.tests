@@ -212,3 +212,69 @@ test "whatever fails, a folder with a table has just that table's frames" with s
     expect results_in("old") == later
   })
 }
+
+// The road comes back 40 m to the right of where it went out.
+const hairpin = `[{"length": 200}, {"length": 63, "turn": 180}, {"length": 200}]`
+
+// `rest` has the sites, and any other parts.
+fn scene_text(stretches: Str, turnoff: Int, required_pixels: Int, rest: Str) -> Text {
+  """
+    \{
+      "road": \{"speed": 70, "stretches": {stretches}},
+      "turnoff": \{"at": {turnoff}},
+      "landmark": \{"height": 10, "required_pixels": {required_pixels}},
+      {rest}
+    }
+    """
+}
+
+// The scene is refused, and the results that were in its folder stay.
+fn expect_refusal(source: Str, message: Str) {
+  write_file("wrong.json", source)
+  write_file("out/warnings.txt", "earlier")
+  write_file("out/outbound-00000.ppm", "earlier")
+  earlier = results_in("out")
+  expect run_command("wrong.json out --every 1000") == refused(message)
+  expect results_in("out") == earlier
+}
+
+test "a site on the other leg of a hairpin is refused" with scenarios {
+  sites = """
+    "sites": [
+      \{"name": "Stand", "at": 363, "offset": -14}, \{"name": "Field", "at": 100, "offset": 40}
+    ]
+    """
+  with_tool(
+    () => expect_refusal(
+      scene_text(hairpin, 363, 40, sites),
+      `"sites[1].offset": puts it on the road near 363 m`,
+    )
+  )
+}
+
+test "a barn whose corners lie across a bend is refused" with scenarios {
+  bend = `[{"length": 200}, {"length": 60, "turn": 90}, {"length": 300}]`
+  rest = """
+    "sites": [\{"name": "Stand", "at": 500, "offset": -12}],
+    "barns": [\{"at": 230, "offset": 9, "length": 40}]
+    """
+  with_tool(
+    () => expect_refusal(
+      scene_text(bend, 500, 40, rest),
+      `"barns[0].offset": puts it on the road near 214 m`,
+    )
+  )
+}
+
+test "a row whose later trees stand on the other leg is refused" with scenarios {
+  rest = """
+    "sites": [\{"name": "Stand", "at": 350, "offset": -12}],
+    "trees": [\{"at": 30, "until": 150, "spacing": 40, "offset": 40, "kind": "maple", "height": 20}]
+    """
+  with_tool(
+    () => expect_refusal(
+      scene_text(hairpin.replace("200}]", "100}]"), 350, 40, rest),
+      `"trees[0].offset": puts it on the road near 353 m`,
+    )
+  )
+}
