@@ -1,7 +1,10 @@
 // These tests run the real main on a simulated machine.
+import json
+import random
 import server/scenarios {
   CommandResult, read_file, read_file_bytes, run_command, start_command, write_file,
 }
+import ./obstacles { Verdict }
 
 // The trip takes 5 seconds, with the turnoff 3 seconds from the start. "Shed" is inside a barn.
 const small_scene = """
@@ -277,4 +280,30 @@ test "a row whose later trees stand on the other leg is refused" with scenarios 
       `"trees[0].offset": puts it on the road near 353 m`,
     )
   )
+}
+
+// The scene is refused if something's in the way, and otherwise only for a near miss. A refusal
+// names the entry, and a place where it happens.
+fn expect_verdict(described: Scene, verdict: Verdict, fault: Str) {
+  write_file("drawn.json", json.encode(described))
+  ended = run_command("drawn.json out --every 1000")
+  if verdict.is_in_the_way or ended.exit_code != 0 {
+    expect ended.exit_code == 2
+    expect verdict.near.any(
+      at => ended == refused("\"{verdict.entry}.offset\": puts it {fault} near {at.round()} m")
+    )
+  }
+}
+
+type FewScenes = Int where 0 <= it < 12
+
+test "whatever is on any part of any road is refused, and what's just off it isn't" (
+  seed: FewScenes,
+) with scenarios {
+  set_time_limit(120s)
+  var rng = random.new(u64(seed))
+  cases = obstacles.Kind.all.flat_map(kind => obstacles.either_side_of_the_edge(edit rng, kind))
+  with_tool(() => {
+    for (described, verdict) in cases { expect_verdict(described, verdict, "on the road") }
+  })
 }
