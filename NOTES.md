@@ -30,6 +30,7 @@
 5. Every site is ranked once, and never below a site with a shorter warning.
 6. The saved frames are the best site's, and show the very pixels that were counted.
 7. A site's result doesn't depend on which other sites are being considered.
+8. No answer comes from a scene in which something stands in the road.
 
 ## Other rules
 - A frame stands for the time until the next one, and one frame falls exactly at the turnoff. That
@@ -48,8 +49,9 @@
   part is a bridge.
 - The lobster faces along the road at its site. Its post doesn't count, foliage is solid, and haze
   hides nothing. In the frames, haze stops thickening on the lobster at about 1.4 km.
-- A site, tree or barn is refused if its `offset` puts it on the road at its own `at`. One that lands
-  on another part of a winding road, or only reaches over the road, is drawn there.
+- A site, tree or barn that's on the road at its own `at` is refused with no place in the message.
+  Otherwise the place is the middle of the first part of the road that touches it. Anything within
+  1 cm counts as touching.
 - Unknown fields, repeated site names, and numbers outside the ranges in src/scene.stet are refused.
   So are grades over 30%, bends on a radius under 15 m and offsets over 2 km. Names are the same if
   they differ only in case, in spaces at the ends or in how an accent was typed.

@@ -6,6 +6,7 @@ import cli
 import cores
 import io
 import system
+import ./clearance
 import ./frames
 import ./report
 import ./scene { InvalidScene, Scene, Site }
@@ -127,6 +128,7 @@ claim before save_tables(tables, _) {
 
 fn run(options: Options) {
   described = read_scene(options.scene.path())
+  clearance.check_road(described)
   built = World(described)
   findings = survey.run(described, built)
   tables = report.tables(findings, described)

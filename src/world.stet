@@ -18,7 +18,7 @@ fn stance_at(route: Road, land: Ground, at: F64, offset: F64) -> Stance {
   Stance { foot: land.under(spot.beside(offset)), ahead: spot.ahead }
 }
 
-fn places_of(trees: Trees) -> List<F64> {
+pub fn places_of(trees: Trees) -> List<F64> {
   length = (trees.until else trees.at) - trees.at
   gaps = (length / trees.spacing + 1e-6).floor().to_int() else panic("a row is along the road")
   List.filled_by(gaps + 1, index => trees.at + trees.spacing * F64(index))

@@ -1,0 +1,63 @@
+// Refuses a scene in which something stands in the road.
+import vectors { vec2 }
+import ./road { Road }
+import ./scene { InvalidScene, Scene }
+import ./world
+
+// Anything this close counts as touching. The owner allows up to 10 cm.
+const margin = 0.01
+
+// Goes along the road until something is touched, and returns the middle of the part that touches
+// it. `gap_at` is the distance to it from a place, which is negative inside it, and has to change
+// no faster than `pace` for each meter of road. So no step can pass over it, however thin it is.
+fn find_contact(route: Road, pace: F64, gap_at: fn(F64) -> F64) -> F64? {
+  var at = 0.0, entered: F64? = none
+  loop {
+    gap = gap_at(at)
+    if gap > margin and entered is not none { break }
+    if gap <= margin and entered is none { entered = at }
+    if at >= route.length { break }
+    at = min(at + max(gap.abs(), margin) / pace, route.length)
+  }
+
+  entered.map(start => (start + at) / 2)
+}
+
+// A place where the road runs over a floor on the map. A foot or a trunk has no length or width.
+fn place_on_road(route: Road, at: F64, offset: F64, length: F64 = 0, width: F64 = 0) -> F64? {
+  spot = route.spot(at)
+  middle = spot.beside(offset).xy()
+  find_contact(route, 1, place => {
+    away = route.spot(place).position.xy() - middle
+    outside = vec2(away.dot(spot.ahead), away.cross(spot.ahead)).abs() - vec2(length, width) * 0.5
+    outside.max(vec2(0.0, 0.0)).length() - route.width / 2
+  })
+}
+
+fn refusal(entry: Str, fault: Str, at: F64) -> InvalidScene {
+  InvalidScene { message: "\"{entry}.offset\": puts it {fault} near {at.round()} m" }
+}
+
+// Height makes no difference, so nothing may stand under a bridge either.
+pub fn check_road(described: Scene) {
+  route = Road(described.road)
+  for index, site in described.sites {
+    if place_on_road(route, site.at, site.offset) is some(place) {
+      fail refusal("sites[{index}]", "on the road", place)
+    }
+  }
+
+  for index, barn in described.barns {
+    if place_on_road(route, barn.at, barn.offset, barn.length, barn.width) is some(place) {
+      fail refusal("barns[{index}]", "on the road", place)
+    }
+  }
+
+  for index, trees in described.trees {
+    for at in world.places_of(trees) {
+      if place_on_road(route, at, trees.offset) is some(place) {
+        fail refusal("trees[{index}]", "on the road", place)
+      }
+    }
+  }
+}
