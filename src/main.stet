@@ -60,6 +60,18 @@ fn read_scene(path: Path) -> Scene {
   scene.parse(source)
 }
 
+// The names that a run would remove, with the table's first. The scene can't be one of them.
+fn earlier_outputs(out: Path, scene_path: Path) -> List<Text> {
+  names = io.list_names(out)
+  earlier =
+    names.filter(name => name == table_name) + names.filter(name => frames.is_file_name(name))
+  if earlier.any(name => io.is_same_file(path_in(out, name), scene_path)) {
+    fail InvalidScene { message: "the scene has an output's name, and would be overwritten" }
+  }
+
+  earlier
+}
+
 // An earlier run's frames may be of another site, so they can't stay. Its table goes first, and the
 // new one is saved last, so that a folder with a table is complete.
 fn clear_earlier_run(out: Path, scene_path: Path) {
@@ -72,14 +84,9 @@ fn clear_earlier_run(out: Path, scene_path: Path) {
     }
   }
 
-  names = io.list_names(out)
-  earlier =
-    names.filter(name => name == table_name) + names.filter(name => frames.is_file_name(name))
-  if earlier.any(name => io.is_same_file(path_in(out, name), scene_path)) {
-    fail InvalidScene { message: "the scene has an output's name, and would be overwritten" }
+  for name in earlier_outputs(out, scene_path) {
+    io.remove(path_in(out, name), durable: name == table_name)
   }
-
-  for name in earlier { io.remove(path_in(out, name), durable: name == table_name) }
 }
 
 fn save_frame(frame: Size, trip: Trip, site: Site, described: Scene, built: World, out: Path) {
@@ -128,12 +135,15 @@ claim before save_tables(tables, _) {
 
 fn run(options: Options) {
   described = read_scene(options.scene.path())
+  out = options.out.path()
+
+  // A scene that would be overwritten is told so first. Trouble with the folder is reported later.
+  _ = earlier_outputs(out, options.scene.path()) catch io.Error(_) { [] }
   clearance.check_road(described)
   built = World(described)
   findings = survey.run(described, built)
   tables = report.tables(findings, described)
 
-  out = options.out.path()
   io.make_folders(out)
   _lock = io.lock("{out}/")  // Two runs at once would mix their frames.
   clear_earlier_run(out, options.scene.path())

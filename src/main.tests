@@ -282,6 +282,15 @@ test "a row whose later trees stand on the other leg is refused" with scenarios 
   )
 }
 
+test "a scene that would be overwritten is told so, whatever stands in its road" with scenarios {
+  with_tool(() => {
+    sites = `"sites": [{"name": "Field", "at": 100, "offset": 40}]`
+    write_file("warnings.txt", scene_text(hairpin, 363, 40, sites))
+    expect run_command("warnings.txt .")
+      == refused("the scene has an output's name, and would be overwritten")
+  })
+}
+
 // The scene is refused if something's in the way, and otherwise only for a near miss. A refusal
 // names the entry, and a place where it happens.
 fn expect_verdict(described: Scene, verdict: Verdict, fault: Str) {
