@@ -316,3 +316,71 @@ test "whatever is on any part of any road is refused, and what's just off it isn
     for (described, verdict) in cases { expect_verdict(described, verdict, "on the road") }
   })
 }
+
+const straight = `[{"length": 600}]`
+
+test "a pine whose boughs a driver would pass through is refused" with scenarios {
+  rest = """
+    "sites": [\{"name": "Stand", "at": 500, "offset": -12}],
+    "trees": [\{"at": 300, "offset": 4.2}]
+    """
+  with_tool(
+    () => expect_refusal(
+      scene_text(straight, 500, 40, rest),
+      `"trees[0].offset": puts it in the drivers' way near 300 m`,
+    )
+  )
+}
+
+test "a lobster or a post that a driver would pass through is refused" with scenarios {
+  // On the ground, its tail fans out across the inbound lane. Its post is 2.4 m in radius.
+  rest = """
+    "sites": [
+      \{"name": "Stand", "at": 500, "offset": -40},
+      \{"name": "Verge", "at": 300, "offset": -4, "lift": {each(0, 20)}}
+    ]
+    """
+  with_tool(
+    () => expect_refusal(
+      scene_text(straight, 500, 40, rest).replace(`"height": 10`, `"height": 80`),
+      `"sites[1].offset": puts it in the drivers' way near 300 m`,
+    )
+  )
+}
+
+fn expect_tables(source: Str, tables: Str) {
+  write_file("right.json", source)
+  expect run_command("right.json out --every 1000") == CommandResult { stdout: tables }
+}
+
+test "boughs that only hang over the road or its edge are allowed" with scenarios {
+  rest = """
+    "sites": [
+      \{"name": "Stand", "at": 363, "offset": -14}, \{"name": "Field", "at": 100, "offset": 30}
+    ],
+    "trees": [\{"at": 60, "offset": 4.5, "kind": "maple"}, \{"at": 420, "offset": -5.5}],
+    "view": \{"frames_per_second": 2}
+    """
+  tables = """
+    Longest unbroken sighting of at least 100 pixels before the turnoff
+
+    Rank  Site   Warning  Outbound  Inbound
+       1  Field    5.0 s     5.0 s    4.5 s
+       2  Stand    4.5 s     4.5 s    2.5 s
+
+    Every sighting, in seconds before the turnoff
+
+    Site   Direction  Appears  Vanishes  Lasts
+    Field  outbound      18.5      15.5    3.0  noticed, in view from the start
+    Field  outbound       5.5       0.5    5.0  noticed, longest
+    Field  inbound        5.0       0.5    4.5  noticed, longest, in view from the start
+    Field  inbound       -8.5     -11.0    2.5  too late
+    Stand  outbound      18.5      17.5    1.0  too brief, in view from the start
+    Stand  outbound       5.5       1.0    4.5  noticed, longest
+    Stand  inbound        5.0       4.5    0.5  too brief, in view from the start
+    Stand  inbound        3.0       0.5    2.5  noticed, longest
+    Stand  inbound       -8.5      -9.0    0.5  too late
+
+    """
+  with_tool(() => expect_tables(scene_text(hairpin, 363, 100, rest), tables))
+}
