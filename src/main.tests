@@ -384,3 +384,15 @@ test "boughs that only hang over the road or its edge are allowed" with scenario
     """
   with_tool(() => expect_tables(scene_text(hairpin, 363, 100, rest), tables))
 }
+
+test "whatever either driver's eye passes through is refused, and what it just misses isn't" (
+  seed: FewScenes,
+  kind: obstacles.Reacher,
+) with scenarios {
+  set_time_limit(120s)
+  var rng = random.new(u64(seed))
+  cases = obstacles.either_side_of_an_eye(edit rng, kind)
+  with_tool(() => {
+    for (described, verdict) in cases { expect_verdict(described, verdict, "in the drivers' way") }
+  })
+}

@@ -1,9 +1,13 @@
 // Scenes with something that's nearly in the way, and slow models of whether it is. The models try
 // the road every 4 cm.
 import random
+import vectors { vec3 }
+import ./ground { Ground }
+import ./mesh { Point, Triangle }
+import ./models { Stance }
 import ./road { Road }
-import ./samples { between, scene_of, stretch }
-import ./scene { Barn, Scene, Site, Trees, View }
+import ./samples { between, depth_along, scene_of, stretch }
+import ./scene { Barn, Hill, Scene, Site, Trees, View }
 
 // What a model says of one entry in a scene. `near` has the places where it's 10 cm away or less.
 pub data Verdict { entry: Text, is_in_the_way: Bool, near: List<F64> }
@@ -64,6 +68,20 @@ fn on_the_map(route: Road, entry: Str, places: [F64], offset: F64, floor: (F64, 
   verdict
 }
 
+// If a thing is in the way at just one of two offsets, returns one between them at which it only
+// just is, and one that's 20 cm further out.
+fn either_side(one: F64, other: F64, is_in_the_way: fn(F64) -> Bool) -> [F64; 2]? {
+  var inside = one, outside = other
+  if not is_in_the_way(inside) { swap(edit inside, edit outside) }
+  if not is_in_the_way(inside) or is_in_the_way(outside) { return none }
+  while (inside - outside).abs() > 0.01 {
+    middle = (inside + outside) / 2
+    if is_in_the_way(middle) { inside = middle } else { outside = middle }
+  }
+
+  [inside, outside + (outside - inside).sign() * 0.2]
+}
+
 // Returns a scene, and the model's verdict on it, for each side of the road's edge. The thing
 // that's tried is well clear of the road at its own `at`, and is too small to reach a driver.
 pub fn either_side_of_the_edge(edit rng: random.Rng, kind: Kind) -> List<(Scene, Verdict)> {
@@ -80,17 +98,12 @@ pub fn either_side_of_the_edge(edit rng: random.Rng, kind: Kind) -> List<(Scene,
 
     side = if rng.chance(0.5) { -1.0 } else { 1.0 }
     start = route.width / 2 + floor.1 / 2 + 0.5
-    var one = side * start, other = side * (start + between(edit rng, 0, 40))
-    is_one_on = on_the_map(route, entry, places, one, floor).is_in_the_way
-    if on_the_map(route, entry, places, other, floor).is_in_the_way == is_one_on { continue }
-    while (one - other).abs() > 0.01 {
-      middle = (one + other) / 2
-      is_on = on_the_map(route, entry, places, middle, floor).is_in_the_way
-      if is_on == is_one_on { one = middle } else { other = middle }
-    }
+    (one, other) = (side * start, side * (start + between(edit rng, 0, 40)))
+    offsets = either_side(one, other, offset => {
+      on_the_map(route, entry, places, offset, floor).is_in_the_way
+    }) else continue
 
-    (on, off) = if is_one_on { (one, other) } else { (other, one) }
-    return [on, off + (off - on).sign() * 0.2].map(offset => {
+    return offsets.map(offset => {
       var described = bare
       match kind {
         :sites => described.sites.push(Site { name: "Tried", at, offset })
@@ -101,4 +114,140 @@ pub fn either_side_of_the_edge(edit rng: random.Rng, kind: Kind) -> List<(Scene,
       (described, on_the_map(route, entry, places, offset, floor))
     })
   }
+}
+
+// Each place, with a driver's eye there, for both lanes.
+fn eyes_along(described: Scene) -> List<(F64, Point)> {
+  route = Road(described.road)
+  places_along(route).flat_map(at => [-0.25, 0.25].map(lane => {
+    (at, route.spot(at).beside(lane * route.width) + vec3(0.0, 0.0, described.view.eye_height))
+  }))
+}
+
+// Whether the point is within 10 cm of the box around the corners.
+fn is_by(point: Point, corners: [Point]) -> Bool {
+  [0, 1, 2].all(
+    axis => corners.any(corner => corner.component(axis) <= point.component(axis) + 0.1)
+      and corners.any(corner => corner.component(axis) >= point.component(axis) - 0.1)
+  )
+}
+
+fn normal_of(piece: Triangle) -> Point { (piece.b - piece.a).cross(piece.c - piece.a) }
+
+// A ray from inside leaves more solids than it enters.
+fn is_inside(eye: Point, triangles: [Triangle]) -> Bool {
+  ray = vec3(0.6, 0.8, 0.0)
+  level = triangles.filter(
+    piece => (piece.a.z < eye.z) != (piece.b.z < eye.z)
+      or (piece.a.z < eye.z) != (piece.c.z < eye.z)
+  )
+  met = level.filter(piece => depth_along(ray, eye, piece) is not none)
+  met.sum(piece => normal_of(piece).dot(ray).sign()) > 0
+}
+
+fn is_within_10_cm(eye: Point, piece: Triangle) -> Bool {
+  normal = normal_of(piece).normalize_or_zero()
+  [normal, -normal].any(ray => depth_along(ray, eye, piece) is some(depth) and depth <= 0.1)
+    or [(piece.a, piece.b), (piece.b, piece.c), (piece.c, piece.a)].any(((from, to)) => {
+      share = ((eye - from).dot(to - from) / (to - from).length_squared()).clamp(0, 1)
+      (from.mix(to, share) - eye).length() <= 0.1
+    })
+}
+
+// The places where `is_met` holds of an eye. Only those that are by the triangles are tried.
+fn places_where(
+  eyes: [(F64, Point)],
+  triangles: [Triangle],
+  is_met: fn(Point) -> Bool,
+) -> List<F64> {
+  var low = triangles[0].a, high = triangles[0].a
+  for corner in triangles.flat_map(piece => [piece.a, piece.b, piece.c]) {
+    low = low.min(corner)
+    high = high.max(corner)
+  }
+
+  eyes.filter(((_, eye)) => is_by(eye, [low, high]) and is_met(eye)).map(((at, _)) => at)
+}
+
+pub type Reacher = pine | maple | lobster | post
+
+// Returns a scene, and the model's verdict on it, for each side of a driver's eye. The thing that's
+// tried stands off the road, and on a hillside.
+pub fn either_side_of_an_eye(edit rng: random.Rng, kind: Reacher) -> List<(Scene, Verdict)> {
+  loop {
+    var bare = winding_scene(edit rng)
+    route = Road(bare.road)
+    at = route.length * rng.float()
+    side = if rng.chance(0.5) { -1.0 } else { 1.0 }
+    height = between(edit rng, 5, if kind is :post { 200 } else { 40 })
+    lift = if kind is :post { 30.0 } else { between(edit rng, 0, 2) }
+    bare.landmark.height = height
+    bare.hills = [Hill { at, offset: side * 40, height: 5, radius: 60 }]
+    land = Ground(route, bare.hills)
+    eyes = eyes_along(bare)
+    row = Trees {
+      at: max(at - 30, 0),
+      offset: 0,
+      height,
+      kind: if kind is :pine { :pine } else { :maple },
+      until: at,
+      spacing: 29,
+    }
+
+    is_a_row = kind is :pine | :maple
+    places: List<F64> = if is_a_row { trunks_of(row) } else { [at] }
+    entry = if is_a_row { "trees[1]" } else { "sites[1]" }
+
+    start = route.width / 2 + 0.4
+    offsets = either_side(side * start, side * (start + 15), offset => {
+      things_at(route, land, places, offset, kind, height, lift).any(thing => {
+        not places_where(eyes, thing, eye => is_inside(eye, thing)).is_empty()
+      })
+    }) else continue
+
+    if offsets.any(offset => not on_the_map(route, entry, places, offset, (0, 0)).near.is_empty()) {
+      continue
+    }
+
+    return offsets.map(offset => {
+      var described = bare, verdict = Verdict { entry, is_in_the_way: false, near: [] }
+      if is_a_row {
+        described.trees = [Trees { at, offset: 1000 }, Trees { ..row, offset }]
+      } else {
+        described.sites.push(Site { name: "Tried", at, offset, lift })
+      }
+
+      for thing in things_at(route, land, places, offset, kind, height, lift) {
+        inside = places_where(eyes, thing, eye => is_inside(eye, thing))
+        if not inside.is_empty() { verdict.is_in_the_way = true }
+        verdict.near += inside
+        verdict.near += places_where(eyes, thing, eye => thing.any(piece => {
+          is_by(eye, [piece.a, piece.b, piece.c]) and is_within_10_cm(eye, piece)
+        }))
+      }
+
+      (described, verdict)
+    })
+  }
+}
+
+// The triangles of what stands at each of the places.
+fn things_at(
+  route: Road,
+  land: Ground,
+  places: [F64],
+  offset: F64,
+  kind: Reacher,
+  height: F64,
+  lift: F64,
+) -> List<List<Triangle>> {
+  places.map(at => {
+    stance = Stance { foot: land.under(route.spot(at).beside(offset)), ahead: route.spot(at).ahead }
+    raised = Stance { ..stance, foot: stance.foot + vec3(0.0, 0.0, lift) }
+    match kind {
+      :pine => models.tree(stance, :pine, height, 0)
+      :maple => models.tree(stance, :maple, height, 0)
+      :lobster | :post => models.post(stance, lift, height) + models.lobster(raised, height)
+    }
+  })
 }
