@@ -12,10 +12,6 @@
   so a long climb between level stretches is an S, whose top hides things. A lobster above an 800 m
   climb of 60 m gets 13.5 s, and 20.5 s if the climb is given as 20 equal stretches. The alternative
   is to keep the grade even, and round off only a few meters at each joint.
-- **Should something that reaches into the road be refused?** Only its `offset` at its own `at` is
-  checked, with a barn's width. So a site across a hairpin can stand on the road's other leg, and
-  win. And drivers pass through the boughs of a 12 m pine at offset 4.5, which halves a 14.3 s
-  warning. The alternatives are to refuse such a scene, or to warn.
 - **Should close results be called a tie?** They aren't. But at 40 required pixels, where the
   lobster falls on the pixel grid moves a warning by about half a second, and at 10 by over 2 s.
 - **How long a road has to be quick?** The time to build the land grows with the square of the
@@ -30,7 +26,8 @@
 5. Every site is ranked once, and never below a site with a shorter warning.
 6. The saved frames are the best site's, and show the very pixels that were counted.
 7. A site's result doesn't depend on which other sites are being considered.
-8. No answer comes from a scene in which something stands in the road.
+8. No answer comes from a scene in which something stands in the road, or a driver passes through
+   a tree, the lobster or its post.
 
 ## Other rules
 - A frame stands for the time until the next one, and one frame falls exactly at the turnoff. That
@@ -50,8 +47,8 @@
 - The lobster faces along the road at its site. Its post doesn't count, foliage is solid, and haze
   hides nothing. In the frames, haze stops thickening on the lobster at about 1.4 km.
 - A site, tree or barn that's on the road at its own `at` is refused with no place in the message.
-  Otherwise the place is the middle of the first part of the road that touches it. Anything within
-  1 cm counts as touching.
+  Otherwise the place is the middle of the first part of the road that touches it, and likewise for
+  a lane. Anything within 1 cm counts as touching.
 - Unknown fields, repeated site names, and numbers outside the ranges in src/scene.stet are refused.
   So are grades over 30%, bends on a radius under 15 m and offsets over 2 km. Names are the same if
   they differ only in case, in spaces at the ends or in how an accent was typed.

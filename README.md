@@ -42,12 +42,19 @@ and its `offset` is its distance right of the center line, or left if it's negat
 | each of `barns`, if any | `at`, `offset` | `length` 18, `width` 10, `height` 9 |
 | `view`, if given | | `width` 640 and `height` 360 in pixels, `field_of_view` 60, `eye_height` 1.2, `frames_per_second` 10 |
 
-Nothing may stand in the road. A scene is refused if, on the map, a site's foot, the middle of a
-tree's trunk or any part of a barn's floor is within half the road's width of the center line,
-anywhere along the road. Height makes no difference, so that holds under a bridge too. The message
-names the entry, and a place along the road where it happens:
+Nothing may be in the way, so a scene is refused in two more cases:
+- On the map, a site's foot, the middle of any tree's trunk or any part of a barn's floor is no more
+  than half the road's width from the center line, anywhere along the road. Height makes no
+  difference, so this holds under a bridge too.
+- A driver's eye, in either direction, would pass through a tree, or through the lobster or its post
+  at any site, whether or not a frame falls there. Whatever only hangs over the road or its edge is
+  allowed, and hides what's behind it.
+
+A near miss of under 10 cm may go either way. A refusal leaves the folder as it was, and names the
+entry and a place along the road where it happens:
 
     "sites[1].offset": puts it on the road near 363 m
+    "trees[0].offset": puts it in the drivers' way near 300 m
 
 The road's height curves smoothly from each stretch to the next. For a long, even grade, give its
 first and last 20 m as stretches of their own.

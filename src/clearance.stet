@@ -1,15 +1,17 @@
-// Refuses a scene in which something stands in the road.
+// Refuses a scene in which something stands in the road, or a driver passes through something.
 import vectors { vec2 }
+import ./drive { Direction }
+import ./mesh { Triangle }
 import ./road { Road }
 import ./scene { InvalidScene, Scene }
-import ./world
+import ./world { World }
 
 // Anything this close counts as touching. The owner allows up to 10 cm.
 const margin = 0.01
 
 // Goes along the road until something is touched, and returns the middle of the part that touches
-// it. `gap_at` is the distance to it from a place, which is negative inside it, and has to change
-// no faster than `pace` for each meter of road. So no step can pass over it, however thin it is.
+// it. `gap_at` is the distance to it from a point that moves at most `pace` for each meter of road,
+// and is negative inside it. No step is longer than that distance, so none can pass over it.
 fn find_contact(route: Road, pace: F64, gap_at: fn(F64) -> F64) -> F64? {
   var at = 0.0, entered: F64? = none
   loop {
@@ -31,6 +33,21 @@ fn place_on_road(route: Road, at: F64, offset: F64, length: F64 = 0, width: F64 
     away = route.spot(place).position.xy() - middle
     outside = vec2(away.dot(spot.ahead), away.cross(spot.ahead)).abs() - vec2(length, width) * 0.5
     outside.max(vec2(0.0, 0.0)).length() - route.width / 2
+  })
+}
+
+// A place where this driver's eye passes through the solids.
+fn place_in_the_way(
+  solids: [Triangle],
+  direction: Direction,
+  described: Scene,
+  route: Road,
+) -> F64? {
+  around = mesh.cluster(solids)
+  find_contact(route, drive.fastest_pace(route), place => {
+    eye = drive.eye_at(route.spot(place), direction, described)
+    at_least = (eye - around.center).length() - around.radius
+    if at_least > 1 { at_least } else { mesh.signed_distance(solids, eye) }
   })
 }
 
@@ -57,6 +74,28 @@ pub fn check_road(described: Scene) {
     for at in world.places_of(trees) {
       if place_on_road(route, at, trees.offset) is some(place) {
         fail refusal("trees[{index}]", "on the road", place)
+      }
+    }
+  }
+}
+
+// This tries what's drawn, and the whole of each lane, wherever the frames fall. A barn that's off
+// the road can't reach a lane.
+pub fn check_lanes(described: Scene, built: World) {
+  for index, site in described.sites {
+    solids = built.statue_at(site, described.landmark.height).triangles()
+    for direction in Direction.all {
+      if place_in_the_way(solids, direction, described, built.route) is some(place) {
+        fail refusal("sites[{index}]", "in the drivers' way", place)
+      }
+    }
+  }
+
+  for tree in built.trees {
+    solids = built.triangles_of(tree)
+    for direction in Direction.all {
+      if place_in_the_way(solids, direction, described, built.route) is some(place) {
+        fail refusal("trees[{tree.entry}]", "in the drivers' way", place)
       }
     }
   }

@@ -1,7 +1,7 @@
 // Where the driver is in each frame of a trip from one end of the road to the other.
 import ./camera { Camera }
 import ./mesh { Point }
-import ./road { Road }
+import ./road { Road, Spot }
 import ./scene { Scene, Stretch }
 
 pub table Direction | sign: F64 {
@@ -135,12 +135,22 @@ pub fn Drive.new(described: Scene, direction: Direction) -> Drive {
   course
 }
 
-// The driver sits in the middle of the lane, and looks the way that the car points.
+// The driver sits in the middle of the lane.
+pub fn eye_at(spot: Spot, direction: Direction, described: Scene) -> Point {
+  lane = described.road.width / 4 * described.road.drive_on.sign * direction.sign
+  spot.beside(lane) + Point { x: 0, y: 0, z: described.view.eye_height }
+}
+
+// The farthest that an eye can move for each meter of road. A lane is longer on the outside of a
+// bend, and a stretch's middle can be half as steep again as its mean.
+pub fn fastest_pace(route: Road) -> F64 {
+  1 + route.width / 4 / scene.min_bend_radius + 1.5 * scene.max_grade
+}
+
+// The driver looks the way that the car points.
 pub fn Drive.camera_at(self, frame: Size, described: Scene, route: Road) -> Camera {
   spot = route.spot(@places[frame])
-  lane = route.width / 4 * described.road.drive_on.sign * @direction.sign
   view = described.view
-  eye = spot.beside(lane) + Point { x: 0, y: 0, z: view.eye_height }
   toward = Point.of(spot.ahead, spot.grade) * @direction.sign
-  Camera(eye, toward, view.width, view.height, view.field_of_view)
+  Camera(eye_at(spot, @direction, described), toward, view.width, view.height, view.field_of_view)
 }

@@ -157,3 +157,15 @@ test "the driver's eye, lane and view are the scene's, and tilt with the road" {
   expect (ahead.z / ahead.x).is_near(0.2, 1e-9) and ahead.x * direction.sign > 0
   expect (driver.ray(100, 20) - ahead).length().is_near(50 / 50.5, 1e-9)
 }
+
+test "no eye moves faster than the fastest pace" (seed: u32, direction: Direction) {
+  var rng = random.new(u64(seed)), plan = samples.wild_plan(edit rng)
+  plan.width = samples.between(edit rng, 3, 20)
+  (described, route) = (scene_of(plan, 0), Road(plan))
+  for step in 0..100 {
+    at = (route.length - 0.01) * F64(step) / 99
+    (here, next) = (route.spot(at), route.spot(at + 0.01))
+    moved = eye_at(next, direction, described) - eye_at(here, direction, described)
+    expect moved.length() <= 0.01 * fastest_pace(route)
+  }
+}

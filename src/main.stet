@@ -141,6 +141,7 @@ fn run(options: Options) {
   _ = earlier_outputs(out, options.scene.path()) catch io.Error(_) { [] }
   clearance.check_road(described)
   built = World(described)
+  clearance.check_lanes(described, built)
   findings = survey.run(described, built)
   tables = report.tables(findings, described)
 

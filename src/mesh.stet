@@ -1,4 +1,6 @@
 // Sunlit triangles in the world, which is measured in meters, with z pointing up.
+import arrays
+import math { pi }
 import shading { Rgb, rgb }
 import vectors { vec3 }
 import ./canvas { Surface }
@@ -29,12 +31,49 @@ pub fn quad(a: Point, b: Point, c: Point, d: Point, surface: Surface) -> List<Tr
   [triangle(a, b, c, surface), triangle(a, c, d, surface)]
 }
 
+fn distance_to_edge(point: Point, from: Point, to: Point) -> F64 {
+  share = (point - from).dot(to - from) / (to - from).length_squared()
+  (point - from.mix(to, share.clamp(0, 1))).length()
+}
+
+fn Triangle.distance_to(self, point: Point) -> F64 {
+  normal = (@b - @a).cross(@c - @a)
+  edges = [(@a, @b), (@b, @c), (@c, @a)]
+  if edges.all(((from, to)) => (to - from).cross(point - from).dot(normal) > 0) {
+    return (point - @a).dot(normal).abs() / normal.length()
+  }
+
+  var nearest = F64.infinity()
+  for (from, to) in edges { nearest = min(nearest, distance_to_edge(point, from, to)) }
+  nearest
+}
+
+// How much of the view from the point it fills, in steradians. That's negative from its lit side.
+// The formula is Van Oosterom and Strackee's.
+fn Triangle.solid_angle_from(self, point: Point) -> F64 {
+  [a, b, c] = arrays.map([@a, @b, @c], corner => (corner - point).normalize_or_zero())
+  2 * a.dot(b.cross(c)).atan2(1 + a.dot(b) + b.dot(c) + c.dot(a))
+}
+
+// The distance to the nearest of the triangles, which have to make closed solids that may overlap.
+// It's negative inside any of them.
+pub fn signed_distance(solids: [Triangle], point: Point) -> F64 {
+  var nearest = F64.infinity(), angle = 0.0
+  for piece in solids {
+    nearest = min(nearest, piece.distance_to(point))
+    angle += piece.solid_angle_from(point)
+  }
+
+  // Each solid adds 4 pi if it surrounds the point, and otherwise nothing.
+  if angle > 2 * pi { -nearest } else { nearest }
+}
+
 // Triangles inside one sphere, so that a camera can pass over all of them at once.
 pub data Cluster { center: Point, radius: F64, triangles: List<Triangle> }
 
 const cluster_size = 64
 
-fn cluster(triangles: [Triangle]) -> Cluster {
+pub fn cluster(triangles: [Triangle]) -> Cluster {
   require not triangles.is_empty()
   claim identical(result.triangles, triangles)
 

@@ -30,8 +30,8 @@ pub table Side | sign: F64 {
   right        | 1
 }
 
-const max_grade = 0.3
-const min_bend_radius = 15.0
+pub const max_grade = 0.3
+pub const min_bend_radius = 15.0
 
 // `turn` is in degrees to the right, and `rise` is the height gained, both over the whole stretch.
 pub data Stretch {

@@ -9,8 +9,16 @@ import ./pavement
 import ./road { Road }
 import ./scene { Scene, Site, Trees }
 
+// One tree of the scene's `trees[entry]`. It's the world's scenery from `start` up to `end`.
+pub data Tree { entry: Size, start: Size, end: Size }
+
 // Everything but the lobster.
-pub type World { pub readonly route: Road, land: Ground, scenery: List<Cluster> }
+pub type World {
+  pub readonly route: Road,
+  pub readonly trees: List<Tree>,
+  land: Ground,
+  scenery: List<Cluster>,
+}
   claim every cluster in @scenery { mesh.is_scenery(cluster.triangles) }
 
 fn stance_at(route: Road, land: Ground, at: F64, offset: F64) -> Stance {
@@ -34,15 +42,21 @@ pub fn World.new(described: Scene) -> World {
     scenery += mesh.clusters(models.barn(stance_at(route, land, barn.at, barn.offset), barn))
   }
 
-  for trees in described.trees {
-    for at in places_of(trees) {
-      stance = stance_at(route, land, at, trees.offset)
-      tint = shading.random(scenery.size)
-      scenery += mesh.clusters(models.tree(stance, trees.kind, trees.height, tint))
+  var trees = List<Tree>()
+  for entry, row in described.trees {
+    for at in places_of(row) {
+      stance = stance_at(route, land, at, row.offset)
+      start = scenery.size
+      scenery += mesh.clusters(models.tree(stance, row.kind, row.height, shading.random(start)))
+      trees.push(Tree { entry, start, end: scenery.size })
     }
   }
 
-  World { route, land, scenery }
+  World { route, trees, land, scenery }
+}
+
+pub fn World.triangles_of(self, tree: Tree) -> List<Triangle> {
+  @scenery[tree.start..tree.end].flat_map(cluster => cluster.triangles)
 }
 
 // The lobster at one site, and its post if it has one.
@@ -54,6 +68,8 @@ pub fn World.statue_at(self, site: Site, height: F64) -> Statue {
   stance.foot.z += site.lift
   Statue { clusters: mesh.clusters(triangles + models.lobster(stance, height)) }
 }
+
+pub fn Statue.triangles(self) -> List<Triangle> { @clusters.flat_map(cluster => cluster.triangles) }
 
 // Everything that's in the driver's whole view.
 pub spec fn World.all_shapes(self, statue: Statue, driver: Camera) -> [Shape] {
