@@ -3,14 +3,14 @@ import shading
 import ./camera { Camera }
 import ./canvas { Canvas, Shape, Window }
 import ./ground { Ground }
-import ./mesh { Cluster, Triangle }
+import ./mesh { Cluster, Point, Triangle }
 import ./models { Stance }
 import ./pavement
 import ./road { Road }
 import ./scene { Scene, Site, Trees }
 
-// One tree of the scene's `trees[entry]`. It's the world's scenery from `start` up to `end`.
-pub data Tree { entry: Size, start: Size, end: Size }
+// The tree that the scene's `trees[entry]` has at `at`. It's the scenery from `start` up to `end`.
+pub data Tree { entry: Size, at: F64, start: Size, end: Size }
 
 // Everything but the lobster.
 pub type World {
@@ -22,6 +22,11 @@ pub type World {
   claim every cluster in @scenery { mesh.is_scenery(cluster.triangles) }
 
 fn stance_at(route: Road, land: Ground, at: F64, offset: F64) -> Stance {
+  // It's at its place on the map, on the land, and lined up with the road at that place.
+  claim identical(result.foot.xy(), route.spot(at).beside(offset).xy())
+  claim identical(result.foot, land.under(result.foot))
+  claim identical(result.ahead, route.spot(at).ahead)
+
   spot = route.spot(at)
   Stance { foot: land.under(spot.beside(offset)), ahead: spot.ahead }
 }
@@ -32,7 +37,46 @@ pub fn places_of(trees: Trees) -> List<F64> {
   List.filled_by(gaps + 1, index => trees.at + trees.spacing * F64(index))
 }
 
+// Whether all of the clusters are in the scenery.
+spec fn has_all(scenery: [Cluster], clusters: [Cluster]) -> Bool {
+  every cluster in clusters {
+    any drawn in scenery { identical(drawn, cluster) }
+  }
+}
+
+// Whether the entry has a tree at each of the places.
+spec fn lists(trees: [Tree], entry: Int, places: [F64]) -> Bool {
+  every at in places {
+    any tree in trees { tree.entry == entry and identical(tree.at, at) }
+  }
+}
+
+// Whether the tree's part of the scenery is a tree of its row's kind and height, at its place.
+spec fn is_drawn(tree: Tree, rows: [Trees], route: Road, land: Ground, scenery: [Cluster]) -> Bool {
+  row = rows.get(tree.entry) else return false
+  stance = stance_at(route, land, tree.at, row.offset)
+  triangles = models.tree(stance, row.kind, row.height, shading.random(tree.start))
+  tree.start <= tree.end <= scenery.size
+    and identical(scenery[tree.start..tree.end], mesh.clusters(triangles))
+}
+
 pub fn World.new(described: Scene) -> World {
+  claim identical(result.route, Road(described.road))
+  claim identical(result.land, Ground(result.route, described.hills))
+  claim has_all(result.scenery, mesh.clusters(result.land.triangles()))
+
+  // Every barn is there, at its own place.
+  claim every barn in described.barns {
+    stance = stance_at(result.route, result.land, barn.at, barn.offset)
+    has_all(result.scenery, mesh.clusters(models.barn(stance, barn)))
+  }
+
+  // So is every tree of every row, and each is listed.
+  claim every entry, row in described.trees { lists(result.trees, entry, places_of(row)) }
+  claim every tree in result.trees {
+    is_drawn(tree, described.trees, result.route, result.land, result.scenery)
+  }
+
   route = Road(described.road)
   land = Ground(route, described.hills)
   var scenery = mesh.clusters(land.triangles())
@@ -44,11 +88,20 @@ pub fn World.new(described: Scene) -> World {
 
   var trees = List<Tree>()
   for entry, row in described.trees {
-    for at in places_of(row) {
+    invariant every tree in trees { is_drawn(tree, described.trees, route, land, scenery) }
+
+    invariant every done in 0..entry { lists(trees, done, places_of(described.trees[done])) }
+
+    places = places_of(row)
+    for index, at in places {
+      invariant every done in 0..entry { lists(trees, done, places_of(described.trees[done])) }
+      invariant lists(trees, entry, places[..index])
+      invariant every tree in trees { is_drawn(tree, described.trees, route, land, scenery) }
+
       stance = stance_at(route, land, at, row.offset)
       start = scenery.size
       scenery += mesh.clusters(models.tree(stance, row.kind, row.height, shading.random(start)))
-      trees.push(Tree { entry, start, end: scenery.size })
+      trees.push(Tree { entry, at, start, end: scenery.size })
     }
   }
 
@@ -63,6 +116,18 @@ pub fn World.triangles_of(self, tree: Tree) -> List<Triangle> {
 pub type Statue { clusters: List<Cluster> }
 
 pub fn World.statue_at(self, site: Site, height: F64) -> Statue {
+  // The lobster is `lift` above its site's own stance.
+  spec standing = stance_at(@route, @land, site.at, site.offset)
+  spec lifted = Stance {
+    ..standing,
+    foot: Point { ..standing.foot, z: standing.foot.z + site.lift },
+  }
+
+  claim identical(
+    result.triangles().filter(piece => piece.surface.is_landmark),
+    models.lobster(lifted, height),
+  )
+
   var stance = stance_at(@route, @land, site.at, site.offset), triangles = List<Triangle>()
   if site.lift > 0 { triangles += models.post(stance, site.lift, height) }
   stance.foot.z += site.lift

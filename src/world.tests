@@ -1,6 +1,5 @@
 import random
 import ./drive { Direction, Drive }
-import ./mesh { Point }
 import ./samples { between, depth_along, plan_of, scene_of, stretch }
 import ./scene { Barn, Hill, View }
 
