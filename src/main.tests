@@ -396,3 +396,85 @@ test "whatever either driver's eye passes through is refused, and what it just m
     for (described, verdict) in cases { expect_verdict(described, verdict, "in the drivers' way") }
   })
 }
+
+test "a second barn hides the lobster" with scenarios {
+  rest = """
+    "sites": [\{"name": "Stand", "at": 290, "offset": 30}],
+    "barns": [\{"at": 20, "offset": -60}, \{"at": 260, "offset": 27, "width": 20, "height": 14}],
+    "view": \{"frames_per_second": 2}
+    """
+  tables = """
+    Longest unbroken sighting of at least 100 pixels before the turnoff
+
+    Rank  Site   Warning  Outbound  Inbound
+       1  Stand    0.5 s     0.5 s    0.0 s  too brief to notice
+
+    Every sighting, in seconds before the turnoff
+
+    Site   Direction  Appears  Vanishes  Lasts
+    Stand  outbound       2.5       2.0    0.5  too brief, longest
+    Stand  inbound          -         -      -  never seen
+
+    """
+  with_tool(() => expect_tables(scene_text(`[{"length": 300}]`, 290, 100, rest), tables))
+}
+
+test "a barn and a tree on hilltops hide lobsters on posts" with scenarios {
+  rest = """
+    "sites": [
+      \{"name": "Right", "at": 290, "offset": 40, "lift": 16},
+      \{"name": "Left", "at": 290, "offset": -40, "lift": 16}
+    ],
+    "hills": [
+      \{"at": 250, "offset": 36, "height": 12, "radius": 25},
+      \{"at": 250, "offset": -36, "height": 12, "radius": 25}
+    ],
+    "barns": [\{"at": 250, "offset": 34, "width": 16, "height": 12}],
+    "trees": [\{"at": 250, "offset": -33, "kind": "maple", "height": 14}],
+    "view": \{"frames_per_second": 2}
+    """
+  tables = """
+    Longest unbroken sighting of at least 100 pixels before the turnoff
+
+    Rank  Site   Warning  Outbound  Inbound
+       1  Left     5.0 s     5.0 s    0.0 s
+       2  Right    1.5 s     1.5 s    0.0 s  too brief to notice
+
+    Every sighting, in seconds before the turnoff
+
+    Site   Direction  Appears  Vanishes  Lasts
+    Left   outbound       8.5       3.5    5.0  noticed, longest
+    Left   inbound          -         -      -  never seen
+    Right  outbound       4.5       3.0    1.5  too brief, longest
+    Right  inbound          -         -      -  never seen
+
+    """
+  with_tool(() => expect_tables(scene_text(`[{"length": 300}]`, 290, 100, rest), tables))
+}
+
+test "a long barn after a bend lies along the road there" with scenarios {
+  rest = """
+    "sites": [\{"name": "Stand", "at": 330, "offset": 30}],
+    "barns": [\{"at": 280, "offset": 14, "length": 60, "width": 6, "height": 14}],
+    "view": \{"frames_per_second": 2}
+    """
+  tables = """
+    Longest unbroken sighting of at least 100 pixels before the turnoff
+
+    Rank  Site   Warning  Outbound  Inbound
+       1  Stand    5.5 s     5.5 s    0.0 s
+
+    Every sighting, in seconds before the turnoff
+
+    Site   Direction  Appears  Vanishes  Lasts
+    Stand  outbound      14.0       8.5    5.5  noticed, longest
+    Stand  inbound          -         -      -  never seen
+
+    """
+  with_tool(
+    () => expect_tables(
+      scene_text(`[{"length": 40, "turn": 90}, {"length": 300}]`, 330, 100, rest),
+      tables,
+    )
+  )
+}

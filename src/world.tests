@@ -1,5 +1,7 @@
 import random
+import vectors { vec2, vec3 }
 import ./drive { Direction, Drive }
+import ./obstacles
 import ./samples { between, depth_along, plan_of, scene_of, stretch }
 import ./scene { Barn, Hill, View }
 
@@ -171,4 +173,117 @@ test "a steep hill beside the road hides all that's behind it" {
   expect pixels_at(described, 0) > 0
   described.hills = [Hill { at: 170, offset: 40, height: 40, radius: 30 }]
   expect pixels_at(described, 0) == 0
+}
+
+// Hills, with barns, rows and a site among them, on both sides of a winding road.
+fn crowded_scene(edit rng: random.Rng) -> Scene {
+  var described = scene_of(samples.wild_plan(edit rng), 0)
+  length = described.road.length()
+  for _ in 0..rng.between(2, 12) {
+    (at, offset) = (length * rng.float(), between(edit rng, -150, 150))
+    described.hills.push(Hill { at, offset, height: between(edit rng, 1, 30), radius: 90 })
+    described.barns.push(Barn {
+      at: length * rng.float(),
+      offset: between(edit rng, -150, 150),
+      length: between(edit rng, 1, 60),
+      width: between(edit rng, 1, 30),
+      height: between(edit rng, 1, 20),
+    })
+
+    described.trees.push(Trees {
+      at,
+      offset: between(edit rng, -150, 150),
+      height: between(edit rng, 1, 30),
+      kind: if rng.chance(0.5) { :pine } else { :maple },
+      until: if rng.chance(0.7) { between(edit rng, at, length) } else { none },
+      spacing: between(edit rng, 5, 30),
+    })
+  }
+
+  described.sites[0].at = length * rng.float()
+  described.sites[0].offset = between(edit rng, -150, 150)
+  described.sites[0].lift = between(edit rng, 0, 5)
+  described
+}
+
+// Where something should stand. The road's direction is added up from its turns, and the land's
+// height is found by dropping a ray onto its triangles.
+fn expected_stance(described: Scene, land: [Triangle], at: F64, offset: F64) -> Stance {
+  var heading = 0.0, from = 0.0
+  for part in described.road.stretches {
+    heading -= part.turn.to_radians() * ((at - from) / part.length).clamp(0, 1)
+    from += part.length
+  }
+
+  center = Road(described.road).spot(at).position
+  above = vec3(center.x + offset * heading.sin(), center.y - offset * heading.cos(), 1000)
+  drop = nearest_along(vec3(0.0, 0.0, -1.0), above, land) else panic("the land has no holes")
+  Stance { foot: Point { ..above, z: 1000 - drop }, ahead: vec2(heading.cos(), heading.sin()) }
+}
+
+// The corners, measured along the road, to its left and up from the foot.
+fn seen_from(stance: Stance, corners: [Point]) -> List<Point> {
+  corners.map(corner => {
+    away = corner - stance.foot
+    vec3(stance.ahead.dot(away.xy()), stance.ahead.cross(away.xy()), away.z)
+  })
+}
+
+fn has_corner(corners: [Point], x: F64, y: F64, z: F64) -> Bool {
+  corners.any(corner => (corner - vec3(x, y, z)).length() < 1e-5)
+}
+
+// The corners that the scene's trees and barns add to the scenery, and the land's triangles.
+fn added_and_land(described: Scene) -> (List<Point>, List<Triangle>) {
+  (built, bare) = (World(described), World(Scene { ..described, trees: [], barns: [] }))
+  expect built.scenery[..bare.scenery.size] == bare.scenery
+  (corners_of(built.scenery[bare.scenery.size..], false), bare.land.triangles())
+}
+
+test "every barn is drawn on the land, at its own size and in line with the road" (
+  seed: FewScenes,
+) {
+  var rng = random.new(u64(seed))
+  described = crowded_scene(edit rng)
+  (added, land) = added_and_land(described)
+  for barn in described.barns {
+    corners = seen_from(expected_stance(described, land, barn.at, barn.offset), added)
+    for end in [barn.length / 2, -barn.length / 2] {
+      expect has_corner(corners, end, 0, barn.height)
+      expect has_corner(corners, end, barn.width / 2, 0.52 * barn.height)
+      expect has_corner(corners, end, -barn.width / 2, 0.52 * barn.height)
+    }
+  }
+}
+
+test "every tree of every row is drawn on the land, at its own height and of its own kind" (
+  seed: FewScenes,
+) {
+  var rng = random.new(u64(seed))
+  described = crowded_scene(edit rng)
+  (added, land) = added_and_land(described)
+  for row in described.trees {
+    // This is a crown's radius where it's widest, and how high up that is.
+    (radius, level) = if row.kind is :pine { (0.25, 0.1) } else { (0.35, 0.24 + 0.76 * 0.38) }
+    for at in obstacles.trunks_of(row) {
+      corners = seen_from(expected_stance(described, land, at, row.offset), added)
+      expect has_corner(corners, 0, 0, row.height)
+      expect has_corner(corners, radius * row.height, 0, level * row.height)
+    }
+  }
+
+  expect World(described).trees.size == described.trees.sum(row => obstacles.trunks_of(row).size)
+}
+
+test "the lobster stands over the land at its site, with its claws across the road there" (
+  seed: FewScenes,
+) {
+  var rng = random.new(u64(seed))
+  described = crowded_scene(edit rng)
+  (built, site) = (World(described), described.sites[0])
+  stance = expected_stance(described, built.land.triangles(), site.at, site.offset)
+  corners = seen_from(stance, corners_of(built.statue_at(site, 10).clusters, true))
+  expect has_corner(corners, 0, 0, site.lift)
+  expect has_corner(corners, 0, 2.7, site.lift + 10)
+    and has_corner(corners, 0, -2.7, site.lift + 10)
 }
