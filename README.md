@@ -70,10 +70,16 @@ Proved, for every run that gets as far as an answer:
 - Each pixel shows the nearest of the projected triangles that cover it. A frame's count is the
   number of pixels in the whole view where the lobster is nearer than everything else, though only
   a small window is drawn to find it. No ground, road, tree, barn or post is taken for the lobster.
-  That the triangles are the described hills, trees and barns, with none left out, is only tested,
-  and so is projecting them, with their bounds and depths.
+  Projecting the triangles, with their bounds and depths, is only tested.
+- Every barn and every tree is in the scenery, built from its own description. Each is at its own
+  place, on the land, and in line with the road there. So is the lobster, raised by its `lift`. The
+  models' shapes, the spacing of a row, and finding the road's direction and the land's height are
+  only tested.
+- Every site, barn and tree was tried against the road, and every lobster, post and tree against
+  both drivers' paths, and none was found in the way. That's done before the folder is made or
+  cleared, and before a table is printed. Finding whether one thing is in the way is only tested.
 - Each site has two trips, one in each direction, with the counts for the lobster that's built for
-  that site. Placing the lobster and the driver's eye is only tested.
+  that site. Placing the driver's eye is only tested.
 - A direction's warning is a run of frames that all reach the required count, it ends by the
   turnoff's frame, no such run is longer, and none as long is earlier. Frames from the turnoff's on
   can't change its length.
@@ -99,7 +105,9 @@ Checked on every run, which stops with a panic if one fails:
 Only tested:
 - The projection and whole scenes' counts, against a ray caster, and the timing, against a driver
   who's timed meter by meter.
-- The shapes and places of the road, land and objects, reading scenes, the tables, the colors and
+- Whether something's in the way, on both sides of the limit, against models that try the road
+  every 4 cm.
+- The shapes of the road, land and objects, reading scenes, the tables, the colors and
   the captions. The lobster's red pixels are counted in the saved files.
 - That a folder with a table has just that table's frames, after a kill, a power cut, a failing disk
   or two runs at once.

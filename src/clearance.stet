@@ -37,12 +37,7 @@ fn place_on_road(route: Road, at: F64, offset: F64, length: F64 = 0, width: F64 
 }
 
 // A place where this driver's eye passes through the solids.
-fn place_in_the_way(
-  solids: [Triangle],
-  direction: Direction,
-  described: Scene,
-  route: Road,
-) -> F64? {
+fn place_in_lane(solids: [Triangle], direction: Direction, described: Scene, route: Road) -> F64? {
   around = mesh.cluster(solids)
   find_contact(route, drive.fastest_pace(route), place => {
     eye = drive.eye_at(route.spot(place), direction, described)
@@ -51,12 +46,30 @@ fn place_in_the_way(
   })
 }
 
+fn place_in_the_way(solids: [Triangle], described: Scene, route: Road) -> F64? {
+  claim (result is none)
+    == every direction: Direction { place_in_lane(solids, direction, described, route) is none }
+
+  place_in_lane(solids, :outbound, described, route)
+    else place_in_lane(solids, :inbound, described, route)
+}
+
 fn refusal(entry: Str, fault: Str, at: F64) -> InvalidScene {
   InvalidScene { message: "\"{entry}.offset\": puts it {fault} near {at.round()} m" }
 }
 
 // Height makes no difference, so nothing may stand under a bridge either.
 pub fn check_road(described: Scene) {
+  spec map = Road(described.road)
+  claim succeeds
+    == (every site in described.sites { place_on_road(map, site.at, site.offset) is none }
+      and every barn in described.barns {
+        place_on_road(map, barn.at, barn.offset, barn.length, barn.width) is none
+      }
+      and every trees in described.trees {
+        every at in world.places_of(trees) { place_on_road(map, at, trees.offset) is none }
+      })
+
   route = Road(described.road)
   for index, site in described.sites {
     if place_on_road(route, site.at, site.offset) is some(place) {
@@ -82,21 +95,25 @@ pub fn check_road(described: Scene) {
 // This tries what's drawn, and the whole of each lane, wherever the frames fall. A barn that's off
 // the road can't reach a lane.
 pub fn check_lanes(described: Scene, built: World) {
+  claim succeeds
+    == (every site in described.sites {
+      solids = built.statue_at(site, described.landmark.height).triangles()
+      place_in_the_way(solids, described, built.route) is none
+    }
+      and every tree in built.trees {
+        place_in_the_way(built.triangles_of(tree), described, built.route) is none
+      })
+
   for index, site in described.sites {
     solids = built.statue_at(site, described.landmark.height).triangles()
-    for direction in Direction.all {
-      if place_in_the_way(solids, direction, described, built.route) is some(place) {
-        fail refusal("sites[{index}]", "in the drivers' way", place)
-      }
+    if place_in_the_way(solids, described, built.route) is some(place) {
+      fail refusal("sites[{index}]", "in the drivers' way", place)
     }
   }
 
   for tree in built.trees {
-    solids = built.triangles_of(tree)
-    for direction in Direction.all {
-      if place_in_the_way(solids, direction, described, built.route) is some(place) {
-        fail refusal("trees[{tree.entry}]", "in the drivers' way", place)
-      }
+    if place_in_the_way(built.triangles_of(tree), described, built.route) is some(place) {
+      fail refusal("trees[{tree.entry}]", "in the drivers' way", place)
     }
   }
 }

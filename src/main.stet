@@ -53,6 +53,15 @@ claim before survey.run(described, built) {
     and identical(built, World(described))
 }
 
+// No answer comes from a scene with something in the way, and such a scene changes no folder.
+claim before survey.run(described, built) {
+  clearance.check_road(described) returned _ and clearance.check_lanes(described, built) returned _
+}
+
+claim before io.make_folders(_, _) { survey.run returned _ }
+claim before clear_earlier_run(_, _) { survey.run returned _ }
+claim before io.write_stdout(_) { survey.run returned _ }
+
 fn path_in(out: Path, name: Str) -> Path { "{out}/{name}" }
 
 fn read_scene(path: Path) -> Scene {
