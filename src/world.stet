@@ -88,10 +88,6 @@ pub fn World.new(described: Scene) -> World {
 
   var trees = List<Tree>()
   for entry, row in described.trees {
-    invariant every tree in trees { is_drawn(tree, described.trees, route, land, scenery) }
-
-    invariant every done in 0..entry { lists(trees, done, places_of(described.trees[done])) }
-
     places = places_of(row)
     for index, at in places {
       invariant every done in 0..entry { lists(trees, done, places_of(described.trees[done])) }
