@@ -1,22 +1,10 @@
 # Notes
 
 ## Open questions about the spec
-- **How do the two directions combine into one rank?** The spec ranks by "longest unbroken
-  sighting", so a site's better direction decides, and its other direction only breaks a tie. A site
-  that only one direction sees can therefore beat one that both see. The table shows both.
-- **What is a site's "warning"?** It's taken to be the length of that longest sighting, and not the
-  time from first glimpse to turnoff.
-- **How long is "long enough to notice"?** The scene says, and it's 2 seconds by default. A shorter
-  sighting is marked as too brief, but still ranks by its length.
-- **Is a stretch's `rise` an even grade?** It's a smooth curve from one joint's grade to the next,
-  so a long climb between level stretches is an S, whose top hides things. A lobster above an 800 m
-  climb of 60 m gets 13.5 s, and 20.5 s if the climb is given as 20 equal stretches. The alternative
-  is to keep the grade even, and round off only a few meters at each joint.
-- **Should close results be called a tie?** They aren't. But at 40 required pixels, where the
-  lobster falls on the pixel grid moves a warning by about half a second, and at 10 by over 2 s.
-- **How long a road has to be quick?** The time to build the land grows with the square of the
-  road's length, so 20 km takes about 15 seconds and 50 km a minute or two. Frames are saved for the
-  whole trip, which is about 80 MB for each kilometer at 70 km/h, unless `--every` thins them.
+- **Should a road that crosses itself with no headroom be refused?** If the upper part is about as
+  high as the driver's eye, the eye goes through its edge. Only trees, the lobster and its post are
+  named as being in the drivers' way, so such a scene is accepted. Refusing it would need a least
+  height for a bridge.
 
 ## Rules that must always hold
 1. Nearer hills and objects always hide farther ones.
@@ -28,8 +16,19 @@
 7. A site's result doesn't depend on which other sites are being considered.
 8. No answer comes from a scene in which something stands in the road, or a driver passes through
    a tree, the lobster or its post.
+9. Every tree and barn that's described is drawn, on the land, where and how it's described.
 
 ## Other rules
+- A site's better direction decides its rank, and its other direction only breaks a tie. So a site
+  that only one direction sees can beat one that both see.
+- A warning is the length of the longest sighting, and not the time from first glimpse to turnoff.
+- `seconds_to_notice` only labels a sighting. One that's too brief still ranks by its length.
+- A stretch's `rise` is a smooth curve from one joint's grade to the next, so a long climb between
+  level stretches is an S, whose top hides things.
+- Close results aren't ties, though the pixel grid can move a warning by half a second or more.
+- A long road may be as slow as README.md says, since the time to build the land grows with the
+  square of its length. Frames are saved for the whole trip, which is about 80 MB for each kilometer
+  at 70 km/h, unless `--every` thins them.
 - A frame stands for the time until the next one, and one frame falls exactly at the turnoff. That
   frame is already too late, so a sighting that runs past the turnoff is listed in two parts.
 - Sites that tie in both directions keep the scene's order. If none is seen in time, the frames are
@@ -44,6 +43,7 @@
 - Hills are added on top, where the taller of two wins, and the road is cut through them with a 4 m
   verge. A hill loses no more height than it has there. Where the road crosses itself, the upper
   part is a bridge.
+- A barn's length runs along the road at its own `at`.
 - The lobster faces along the road at its site. Its post doesn't count, foliage is solid, and haze
   hides nothing. In the frames, haze stops thickening on the lobster at about 1.4 km.
 - A site, tree or barn that's on the road at its own `at` is refused with no place in the message.

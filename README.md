@@ -73,11 +73,12 @@ Proved, for every run that gets as far as an answer:
   Projecting the triangles, with their bounds and depths, is only tested.
 - Every barn and every tree is in the scenery, built from its own description. Each is at its own
   place, on the land, and in line with the road there. So is the lobster, raised by its `lift`. The
-  models' shapes, the spacing of a row, and finding the road's direction and the land's height are
-  only tested.
+  models' shapes are only tested, and so is finding the places along a row, the road's direction and
+  the land's height.
 - Every site, barn and tree was tried against the road, and every lobster, post and tree against
   both drivers' paths, and none was found in the way. That's done before the folder is made or
-  cleared, and before a table is printed. Finding whether one thing is in the way is only tested.
+  cleared, and before a table is printed. Gathering a thing's triangles, and finding whether it's in
+  the way, are only tested.
 - Each site has two trips, one in each direction, with the counts for the lobster that's built for
   that site. Placing the driver's eye is only tested.
 - A direction's warning is a run of frames that all reach the required count, it ends by the
@@ -107,7 +108,7 @@ Only tested:
   who's timed meter by meter.
 - Whether something's in the way, on both sides of the limit, against models that try the road
   every 4 cm.
-- The shapes of the road, land and objects, reading scenes, the tables, the colors and
-  the captions. The lobster's red pixels are counted in the saved files.
+- The shapes of the road, land and objects, reading scenes, the tables, the colors and the captions.
+  The lobster's red pixels are counted in the saved files.
 - That a folder with a table has just that table's frames, after a kill, a power cut, a failing disk
   or two runs at once.
