@@ -1,5 +1,4 @@
 // Sunlit triangles in the world, which is measured in meters, with z pointing up.
-import arrays
 import math { pi }
 import shading { Rgb, rgb }
 import vectors { vec3 }
@@ -51,7 +50,9 @@ fn Triangle.distance_to(self, point: Point) -> F64 {
 // How much of the view from the point it fills, in steradians. That's negative from its lit side.
 // The formula is Van Oosterom and Strackee's.
 fn Triangle.solid_angle_from(self, point: Point) -> F64 {
-  [a, b, c] = arrays.map([@a, @b, @c], corner => (corner - point).normalize_or_zero())
+  a = (@a - point).normalize_or_zero()
+  b = (@b - point).normalize_or_zero()
+  c = (@c - point).normalize_or_zero()
   2 * a.dot(b.cross(c)).atan2(1 + a.dot(b) + b.dot(c) + c.dot(a))
 }
 
