@@ -1,10 +1,7 @@
 # Notes
 
 ## Open questions about the spec
-- **Should a road that crosses itself with no headroom be refused?** If the upper part is about as
-  high as the driver's eye, the eye goes through its edge. Only trees, the lobster and its post are
-  named as being in the drivers' way, so such a scene is accepted. Refusing it would need a least
-  height for a bridge.
+None.
 
 ## Rules that must always hold
 1. Nearer hills and objects always hide farther ones.
@@ -16,7 +13,13 @@
 7. A site's result doesn't depend on which other sites are being considered.
 8. No answer comes from a scene in which something stands in the road, or a driver passes through
    a tree, the lobster or its post.
-9. Every tree and barn that's described is drawn, on the land, where and how it's described.
+9. Every tree and barn that's described is drawn, on the land, where and how it's described, but
+   for the trees that a site's plan cuts.
+10. Deleting a plan's entries from the scene, and running without `--cut`, gives that site just the
+    sightings that were promised.
+11. A plan never cuts a kept tree or more than N, and no allowed choice beats it, or equals it with
+    fewer trees.
+12. Every frame before the turnoff's is in exactly one column of the last table.
 
 ## Other rules
 - A site's better direction decides its rank, and its other direction only breaks a tie. So a site
@@ -31,8 +34,15 @@
   at 70 km/h, unless `--every` thins them.
 - A frame stands for the time until the next one, and one frame falls exactly at the turnoff. That
   frame is already too late, so a sighting that runs past the turnoff is listed in two parts.
-- Sites that tie in both directions keep the scene's order. If none is seen in time, the frames are
-  therefore the first site's. Of a trip's equally long sightings, the earlier is its longest.
+- Sites that tie in both directions go by fewer trees cut, and then keep the scene's order. If none
+  is seen in time, the frames are therefore the first site's. Of a trip's equally long sightings,
+  the earlier is its longest.
+- Of two choices of trees that tie, the plan is the one with fewer trees, and then the one with the
+  earliest entry that the other lacks.
+- N has no upper limit, and the heading writes it with commas, as it does the pixels. The limit of
+  16 entries holds even for `--cut 0`, and counts those that hide nothing or have over N trees.
+- The view reaches half a pixel beyond the centers of its outer pixels, so a lobster whose middle is
+  there isn't "off view". A lobster's own foot is at the top of its post. The driveway is land.
 - A pixel where something else is exactly as near as the lobster doesn't count.
 - Speed changes at once where stretches meet, and drivers don't slow down for the turnoff.
 - The driver looks the way the car points, so the lobster can vanish off the side of the view.

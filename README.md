@@ -50,6 +50,8 @@ Nothing may be in the way, so a scene is refused in two more cases:
   at any site, whether or not a frame falls there. Whatever only hangs over the road or its edge is
   allowed, and hides what's behind it.
 
+A bridge's headroom isn't checked, so a road may cross itself at any height.
+
 A near miss of under 10 cm may go either way. A refusal leaves the folder as it was, and names the
 entry and a place along the road where it happens:
 
