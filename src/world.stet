@@ -108,6 +108,19 @@ pub fn World.triangles_of(self, tree: Tree) -> List<Triangle> {
   @scenery[tree.start..tree.end].flat_map(cluster => cluster.triangles)
 }
 
+// The world once these entries of the scene's `trees` are cut. Their clusters are left empty, so
+// that every other tree keeps its place in the scenery. A world that's built from fewer entries
+// would give those trees other colors.
+pub fn World.without(self, entries: [Size]) -> World {
+  var scenery = copy @scenery
+  for tree in @trees {
+    if not entries.has(tree.entry) { continue }
+    for index in tree.start..tree.end { scenery[index].triangles = [] }
+  }
+
+  World { ..self, trees: @trees.filter(tree => not entries.has(tree.entry)), scenery }
+}
+
 // The lobster at one site, and its post if it has one.
 pub type Statue { clusters: List<Cluster> }
 

@@ -287,3 +287,28 @@ test "the lobster stands over the land at its site, with its claws across the ro
   expect has_corner(corners, 0, 2.7, site.lift + 10)
     and has_corner(corners, 0, -2.7, site.lift + 10)
 }
+
+fn triangles_in(built: World) -> List<Triangle> {
+  built.scenery.flat_map(cluster => cluster.triangles)
+}
+
+test "cutting entries leaves the shapes of a scene without them, in the colors that they had" (
+  seed: FewScenes,
+) {
+  var rng = random.new(u64(seed)), cut = List<Size>(), left = List<Trees>()
+  described = crowded_scene(edit rng)
+  for entry, row in described.trees {
+    if rng.chance(0.5) { cut.push(entry) } else { left.push(row) }
+  }
+
+  built = World(described)
+  cleared = built.without(cut)
+  expect corners_of(cleared.scenery, false)
+    == corners_of(World(Scene { ..described, trees: left }).scenery, false)
+
+  standing = built.trees.filter(tree => not cut.has(tree.entry))
+  expect cleared.trees == standing
+  expect triangles_in(cleared)
+    == triangles_in(World(Scene { ..described, trees: [] }))
+      + standing.flat_map(tree => built.triangles_of(tree))
+}
