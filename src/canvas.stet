@@ -69,7 +69,7 @@ spec fn is_not_behind(hit: Hit?, shapes: [Shape], shape: Shape, x: Int, y: Int) 
     }
 }
 
-spec fn is_nearest(hit: Hit?, shapes: [Shape], x: Int, y: Int) -> Bool {
+pub spec fn is_nearest(hit: Hit?, shapes: [Shape], x: Int, y: Int) -> Bool {
   is_real(hit, shapes, x, y) and every shape in shapes { is_not_behind(hit, shapes, shape, x, y) }
 }
 
@@ -95,7 +95,7 @@ pub spec fn unhidden_pixels(shapes: [Shape], window: Window) -> Int {
   range_list(window.top, window.bottom).sum(y => unhidden_in_row(shapes, window, y))
 }
 
-fn paint_row(shapes: [Shape], window: Window, y: Int) -> List<Hit?> {
+pub fn paint_row(shapes: [Shape], window: Window, y: Int) -> List<Hit?> {
   claim result.size == window.width()
   claim every column, hit in result { is_nearest(hit, shapes, window.left + column, y) }
 

@@ -1,15 +1,4 @@
-const strip = Window { left: 0, top: 0, right: 10, bottom: 2 }
-
-// A wall that faces the driver, and fills these columns.
-fn wall(left: Size, right: Size, depth: F64, is_landmark: Bool = false) -> Shape {
-  inside = Ramp { per_column: 0, per_row: 0, at_origin: 1 }
-  Shape {
-    bounds: Window { ..strip, left, right },
-    edges: [inside; 3],
-    volume: 3 * depth,
-    surface: Surface { color: shading.white, is_landmark },
-  }
-}
+import ./samples { strip, wall }
 
 test "a nearer wall hides the landmark, whichever is drawn first" {
   landmark = wall(2, 8, 50, is_landmark: true)

@@ -1,5 +1,7 @@
 // Roads and scenes that several modules' tests share.
 import random
+import shading
+import ./canvas { Ramp, Shape, Surface, Window }
 import ./mesh { Point, Triangle }
 import ./scene { Landmark, RoadPlan, Scene, Site, Stretch, Turnoff }
 
@@ -44,4 +46,17 @@ pub fn depth_along(ray: Point, eye: Point, triangle: Triangle) -> F64? {
   sides = [(triangle.a, triangle.b), (triangle.b, triangle.c), (triangle.c, triangle.a)]
   is_inside = sides.all(((from, to)) => (to - from).cross(met - from).dot(normal) >= 0)
   if depth > 0 and is_inside { depth } else { none }
+}
+
+pub const strip = Window { left: 0, top: 0, right: 10, bottom: 2 }
+
+// A wall that faces the driver, and fills these columns.
+pub fn wall(left: Size, right: Size, depth: F64, is_landmark: Bool = false) -> Shape {
+  inside = Ramp { per_column: 0, per_row: 0, at_origin: 1 }
+  Shape {
+    bounds: Window { ..strip, left, right },
+    edges: [inside; 3],
+    volume: 3 * depth,
+    surface: Surface { color: shading.white, is_landmark },
+  }
 }
