@@ -3,7 +3,7 @@ import random
 import shading
 import ./canvas { Ramp, Shape, Surface, Window }
 import ./mesh { Point, Triangle }
-import ./scene { Landmark, RoadPlan, Scene, Site, Stretch, Turnoff }
+import ./scene { Barn, Hill, Landmark, RoadPlan, Scene, Site, Stretch, Trees, Turnoff, View }
 
 pub fn stretch(length: F64, turn: F64 = 0, rise: F64 = 0) -> Stretch {
   Stretch { length, turn, rise, speed: none, inbound_speed: none }
@@ -36,6 +36,47 @@ pub fn wild_plan(edit rng: random.Rng) -> RoadPlan {
   }
 
   plan_of(stretches)
+}
+
+// A gentle bend with a site on each side of the turnoff. Four entries of trees, a barn and a hill
+// stand near the lines of sight, and some of the entries are kept or are rows.
+pub fn wooded_scene(edit rng: random.Rng) -> Scene {
+  plan = plan_of([stretch(200, between(edit rng, -15, 15), between(edit rng, -6, 6))])
+  var described = Scene {
+    ..scene_of(plan, 110),
+    landmark: Landmark { height: 10, required_pixels: rng.between(12, 30) },
+    sites: [
+      Site { name: "Right", at: 110, offset: 20, lift: between(edit rng, 0, 3) },
+      Site { name: "Left", at: 110, offset: -20 },
+    ],
+    hills: [Hill { at: between(edit rng, 130, 180), offset: -14, height: 5, radius: 10 }],
+    barns: [Barn { at: between(edit rng, 40, 90), offset: -14, length: 6, width: 5, height: 6 }],
+    view: View { width: 128, height: 72, frames_per_second: 3 },
+  }
+
+  for _ in 0..4 {
+    at = 110 + between(edit rng, 12, 45) * if rng.chance(0.6) { -1.0 } else { 1.0 }
+    described.trees.push(Trees {
+      at,
+      offset: between(edit rng, 8, 14) * if rng.chance(0.8) { 1.0 } else { -1.0 },
+      height: between(edit rng, 5, 10),
+      kind: if rng.chance(0.3) { :pine } else { :maple },
+      until: if rng.chance(0.3) { at + between(edit rng, 8, 20) } else { none },
+      keep: rng.chance(0.15),
+    })
+  }
+
+  described
+}
+
+// The scene as the owner would write it once these entries of `trees` are gone.
+pub fn deleting(entries: [Size], described: Scene) -> Scene {
+  var trees = List<Trees>()
+  for entry, row in described.trees {
+    if not entries.has(entry) { trees.push(row) }
+  }
+
+  Scene { ..described, trees }
 }
 
 // Where a ray meets the triangle's plane, if that's ahead and inside it.

@@ -60,7 +60,7 @@ pub data Hill { at: F64, offset: Offset, height: Extent, radius: HillRadius }
 
 pub type TreeKind = pine | maple
 
-// With `until`, it's a row of trees that follows the road.
+// With `until`, it's a row of trees that follows the road. With `keep`, it's never cut.
 pub data Trees {
   at: F64,
   offset: Offset,
@@ -68,6 +68,7 @@ pub data Trees {
   kind: TreeKind = :pine,
   until: F64? = none,
   spacing: Extent = 8,
+  keep: Bool = false,
 } where (until else at) >= at, "has its `until` before its `at`"
 
 // Its length runs along the road, and its height is to the ridge.

@@ -108,6 +108,11 @@ pub fn World.triangles_of(self, tree: Tree) -> List<Triangle> {
   @scenery[tree.start..tree.end].flat_map(cluster => cluster.triangles)
 }
 
+// The scenery that one entry of the scene's `trees` adds.
+pub fn World.clusters_of(self, entry: Size) -> List<Cluster> {
+  @trees.filter(tree => tree.entry == entry).flat_map(tree => copy @scenery[tree.start..tree.end])
+}
+
 // The world once these entries of the scene's `trees` are cut. Their clusters are left empty, so
 // that every other tree keeps its place in the scenery. A world that's built from fewer entries
 // would give those trees other colors.
@@ -188,16 +193,22 @@ fn window_around(shapes: [Shape]) -> Window? {
   around
 }
 
-// The lobster's unhidden pixels in the driver's view. For speed, only the part of the view around
-// the lobster is rendered.
-pub fn World.count_pixels(self, statue: Statue, driver: Camera) -> Size {
-  claim result == @unhidden_pixels(statue, driver)
-
+// For speed, this renders only the part of the view around the lobster. It's none if no part of the
+// statue is in view.
+pub fn World.render_around(self, statue: Statue, driver: Camera) -> Canvas? {
   pieces = driver.project(statue.clusters, driver.view)
   prove identical(pieces, driver.all_shapes(statue.clusters))
-  window = window_around(pieces) else return 0
+  window = try window_around(pieces)
   shapes = driver.project(@scenery, window) + pieces
   proof canvas.other_shapes_change_nothing(window, shapes, @all_shapes(statue, driver))
   proof canvas.other_pixels_add_nothing(window, driver.view, @all_shapes(statue, driver))
-  canvas.paint(shapes, window).landmark_pixels()
+  canvas.paint(shapes, window)
+}
+
+// The lobster's unhidden pixels in the driver's view.
+pub fn World.count_pixels(self, statue: Statue, driver: Camera) -> Size {
+  claim result == @unhidden_pixels(statue, driver)
+
+  view = @render_around(statue, driver) else return 0
+  view.landmark_pixels()
 }
