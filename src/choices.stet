@@ -18,3 +18,13 @@ pub fn Choice.plus(self, grove: Size) -> Choice {
 }
 
 pub fn Choice.includes(self, other: Choice) -> Bool { other.bits & ~@bits == 0 }
+
+// Of two choices, the one with the earliest grove that the other lacks has the lower key.
+pub fn Choice.sort_key(self) -> u16 { ~@bits.reverse_bits() }
+
+// Every choice among this many groves.
+pub fn all(groves: Size) -> List<Choice> {
+  require groves <= max_groves
+
+  List.filled_by(1 << groves, bits => Choice { bits: u16(bits) })
+}

@@ -11,6 +11,9 @@ pub fn Score.warning(self) -> Size {
 
 fn Score.tie_breaker(self) -> Size { min(@outbound, @inbound) }
 
+// The better of two scores has the lower key.
+pub fn Score.sort_key(self) -> (Int, Int) { (-@warning(), -@tie_breaker()) }
+
 // Whether a site has to be ranked above another. It does if its better direction is longer, or if
 // that's a tie and it has more in both together.
 pub spec fn beats(one: Score, other: Score) -> Bool {
@@ -37,7 +40,5 @@ pub fn rank(scores: [Score]) -> List<Int> {
       or (above < below and not beats(scores[below], scores[above]))
   }
 
-  List
-    .filled_by(scores.size, site => site)
-    .sorted_by(site => (-scores[site].warning(), -scores[site].tie_breaker()))
+  List.filled_by(scores.size, site => site).sorted_by(site => scores[site].sort_key())
 }
