@@ -53,6 +53,14 @@ fn Camera.place(self, point: Point) -> Point {
   )
 }
 
+// The view reaches half a pixel beyond the centers of its outer pixels.
+pub fn Camera.has_in_view(self, point: Point) -> Bool {
+  placed = @place(point)
+  placed.z > 0
+    and (placed.x / placed.z - @middle_column()).abs() <= F64(@view.width()) / 2
+    and (placed.y / placed.z - @middle_row()).abs() <= F64(@view.height()) / 2
+}
+
 // Keeps rounding from cutting a pixel off a triangle's or a cluster's bounds.
 const margin = 0.001
 

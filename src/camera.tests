@@ -34,6 +34,15 @@ test "what's up and to the driver's left is up and to the left in the view" {
     == Window { left: 80, top: 30, right: 100, bottom: 50 }
 }
 
+test "a point is in view up to each edge, and never from behind" {
+  camera = Camera(origin, east, 200, 100, 90)
+  for (y, z) in [(100.0, 0.0), (-100.0, 0.0), (0.0, 50.0), (0.0, -50.0)] {
+    expect camera.has_in_view(vec3(100.1, y, z)) and not camera.has_in_view(vec3(99.9, y, z))
+  }
+
+  expect not camera.has_in_view(vec3(-100.0, 0.0, 0.0)) and not camera.has_in_view(origin)
+}
+
 fn scatter(edit rng: random.Rng, reach: F64) -> Point {
   vec3(rng.float() - 0.5, rng.float() - 0.5, rng.float() - 0.5) * (2 * reach)
 }

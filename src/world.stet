@@ -12,12 +12,15 @@ import ./scene { Scene, Site, Trees }
 // The tree that the scene's `trees[entry]` has at `at`. It's the scenery from `start` up to `end`.
 pub data Tree { entry: Size, at: F64, start: Size, end: Size }
 
-// Everything but the lobster.
+// Everything but the lobster. The scenery has the land and the road up to `barns_start`, then the
+// barns, and the trees from `trees_start` on.
 pub type World {
   pub readonly route: Road,
   pub readonly trees: List<Tree>,
   land: Ground,
   scenery: List<Cluster>,
+  barns_start: Size,
+  trees_start: Size,
 }
   claim every cluster in @scenery { mesh.is_scenery(cluster.triangles) }
 
@@ -82,10 +85,12 @@ pub fn World.new(described: Scene) -> World {
   var scenery = mesh.clusters(land.triangles())
   scenery += mesh.clusters(pavement.surface(route))
   scenery += mesh.clusters(pavement.driveway(route, land, described.turnoff))
+  barns_start = scenery.size
   for barn in described.barns {
     scenery += mesh.clusters(models.barn(stance_at(route, land, barn.at, barn.offset), barn))
   }
 
+  trees_start = scenery.size
   var trees = List<Tree>()
   for entry, row in described.trees {
     places = places_of(row)
@@ -101,7 +106,7 @@ pub fn World.new(described: Scene) -> World {
     }
   }
 
-  World { route, trees, land, scenery }
+  World { route, trees, land, scenery, barns_start, trees_start }
 }
 
 pub fn World.triangles_of(self, tree: Tree) -> List<Triangle> {
@@ -126,8 +131,16 @@ pub fn World.without(self, entries: [Size]) -> World {
   World { ..self, trees: @trees.filter(tree => not entries.has(tree.entry)), scenery }
 }
 
-// The lobster at one site, and its post if it has one.
-pub type Statue { clusters: List<Cluster> }
+pub fn World.without_trees(self) -> World {
+  World { ..self, trees: [], scenery: copy @scenery[..@trees_start] }
+}
+
+pub fn World.without_trees_or_barns(self) -> World {
+  World { ..self, trees: [], scenery: copy @scenery[..@barns_start], trees_start: @barns_start }
+}
+
+// The lobster at one site, and its post if it has one. `middle` is half way up the lobster.
+pub type Statue { clusters: List<Cluster>, pub readonly middle: Point }
 
 pub fn World.statue_at(self, site: Site, height: F64) -> Statue {
   // The lobster is `lift` above its site's own stance.
@@ -145,7 +158,10 @@ pub fn World.statue_at(self, site: Site, height: F64) -> Statue {
   var stance = stance_at(@route, @land, site.at, site.offset), triangles = List<Triangle>()
   if site.lift > 0 { triangles += models.post(stance, site.lift, height) }
   stance.foot.z += site.lift
-  Statue { clusters: mesh.clusters(triangles + models.lobster(stance, height)) }
+  Statue {
+    clusters: mesh.clusters(triangles + models.lobster(stance, height)),
+    middle: Point { ..stance.foot, z: stance.foot.z + height / 2 },
+  }
 }
 
 pub fn Statue.triangles(self) -> List<Triangle> { @clusters.flat_map(cluster => cluster.triangles) }
@@ -211,4 +227,11 @@ pub fn World.count_pixels(self, statue: Statue, driver: Camera) -> Size {
 
   view = @render_around(statue, driver) else return 0
   view.landmark_pixels()
+}
+
+// The lobster's pixels in the driver's view with nothing to hide it, not even its post.
+pub fn Statue.pixels_alone(self, driver: Camera) -> Size {
+  pieces = driver.project(@clusters, driver.view).filter(piece => piece.surface.is_landmark)
+  window = window_around(pieces) else return 0
+  canvas.paint(pieces, window).landmark_pixels()
 }
