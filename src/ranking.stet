@@ -42,3 +42,12 @@ pub fn rank(scores: [Score]) -> List<Int> {
 
   List.filled_by(scores.size, site => site).sorted_by(site => scores[site].sort_key())
 }
+
+// The same, but of two sites that tie in both directions, the one with fewer trees cut goes first.
+pub fn rank_after_cutting(scores: [Score], trees_cut: [Size]) -> List<Int> {
+  require trees_cut.size == scores.size
+
+  List
+    .filled_by(scores.size, site => site)
+    .sorted_by(site => (scores[site].sort_key(), trees_cut[site]))
+}

@@ -8,3 +8,8 @@ test "the other direction breaks a tie, and then the scene's order" {
   expect rank([score(9, 2), score(3, 9), score(9, 3)]) == [1, 2, 0]
   expect rank([score(0, 0), score(0, 0)]) == [0, 1]
 }
+
+test "after cutting, fewer trees break a tie in both directions, and then the scene's order" {
+  scores = [score(9, 3), score(3, 9), score(9, 3), score(9, 2), score(9, 4)]
+  expect rank_after_cutting(scores, [2, 1, 2, 0, 7]) == [4, 1, 0, 2, 3]
+}

@@ -91,7 +91,7 @@ fn drive_past(statue: Statue, direction: Direction, described: Scene, built: Wor
 }
 
 // Only one lobster will be built, so the other sites stand empty meanwhile.
-fn try_site(site: Site, described: Scene, built: World) -> Finding {
+pub fn try_site(site: Site, described: Scene, built: World) -> Finding {
   claim identical(result.site, site)
 
   statue = built.statue_at(site, described.landmark.height)
