@@ -1,13 +1,16 @@
-// over-the-hill SCENE OUT [--every N]
+// over-the-hill SCENE OUT [--every N] [--cut N]
 //
 // Prints how many seconds of warning each site in the scene gives, and saves that in the folder
-// OUT, along with frames of the drive past the best site.
+// OUT, along with frames of the drive past the best site. With --cut, it first chooses the trees to
+// cut for each site.
+import big { Nat }
 import cli
 import cores
 import io
 import system
 import ./clearance
 import ./frames
+import ./plans
 import ./report
 import ./scene { InvalidScene, Scene, Site }
 import ./survey { Finding, Trip }
@@ -19,9 +22,12 @@ data Options {
   scene: cli.File,         // the road, what's beside it and the sites, as JSON
   out: cli.File,           // the folder for the table and the best site's frames
   stride: frames.Stride?,  // save every Nth frame, in place of one for each second
+  most_trees: Nat?,        // cut up to N trees for each site, and say what else hides the landmark
 }
 
-Options is cli.Cli { scene as "SCENE", out as "OUT", stride as "--every N" }
+Options is cli.Cli {
+  scene as "SCENE", out as "OUT", stride as "--every N", most_trees as "--cut N"
+}
 
 const table_name = "warnings.txt"
 
@@ -35,15 +41,21 @@ claim never uses files except [
   save_tables,
 ]
 
-// Every frame that's drawn is of the site that ranks first, on one of that site's own trips.
+// Every frame that's drawn is of the site that ranks first, on one of that site's own trips. If it
+// has a plan, just that plan's trees are gone.
 claim before save_frame(_, trip, site, described, built, _) {
-  any survey.run(surveyed, world_used) returned findings {
+  (any survey.run(surveyed, world_used) returned findings {
     identical(surveyed, described)
       and identical(world_used, built)
       and findings.size > 0
-      and identical(site, findings[0].site)
-      and (identical(trip, findings[0].outbound) or identical(trip, findings[0].inbound))
-  }
+      and findings[0].has(site, trip)
+  })
+    or any plans.make(surveyed, uncut, _) returned made {
+      identical(surveyed, described)
+        and made.size > 0
+        and identical(built, uncut.without(made[0].entries()))
+        and made[0].finding.has(site, trip)
+    }
 }
 
 // The survey is of the scene that was read, in the world that was built from it.
@@ -58,9 +70,18 @@ claim before survey.run(described, built) {
   clearance.check_road(described) returned _ and clearance.check_lanes(described, built) returned _
 }
 
-claim before io.make_folders(_, _) { survey.run returned _ }
-claim before clear_earlier_run(_, _) { survey.run returned _ }
-claim before io.write_stdout(_) { survey.run returned _ }
+// The same goes for the plans, so a tree in the way is refused even if it could be cut.
+claim before plans.make(described, built, _) {
+  last read_scene returned parsed
+    and identical(parsed, described)
+    and identical(built, World(described))
+    and clearance.check_road(described) returned _
+    and clearance.check_lanes(described, built) returned _
+}
+
+claim before io.make_folders(_, _) { survey.run returned _ or plans.make returned _ }
+claim before clear_earlier_run(_, _) { survey.run returned _ or plans.make returned _ }
+claim before io.write_stdout(_) { survey.run returned _ or plans.make returned _ }
 
 fn path_in(out: Path, name: Str) -> Path { "{out}/{name}" }
 
@@ -135,31 +156,62 @@ fn save_tables(tables: Str, out: Path) {
   io.save(path_in(out, table_name), tables)
 }
 
-// The table that's saved is the survey's, and it comes after all the frames.
+// The table that's saved is the survey's or the plans', and it comes after all the frames.
 claim before save_tables(tables, _) {
-  save_frames returned _ and any survey.run(described, _) returned findings {
-    tables == report.tables(findings, described)
-  }
+  save_frames returned _
+    and ((any survey.run(described, _) returned findings {
+      tables == report.tables(findings, described)
+    })
+      or any plans.make(described, _, _) returned made {
+        any report.tables_after_cutting(listed, reported, _) returned written {
+          identical(listed, made) and identical(reported, described) and tables == written
+        }
+      })
 }
 
-fn run(options: Options) {
-  described = read_scene(options.scene.path())
+fn publish(tables: Str, best: Finding, described: Scene, built: World, options: Options) {
+  spec lobster = built.statue_at(best.site, described.landmark.height)
+  proved require survey.is_measured(best.outbound, lobster, :outbound, described, built)
+  proved require survey.is_measured(best.inbound, lobster, :inbound, described, built)
+
   out = options.out.path()
-
-  // A scene that would be overwritten is told so first. Trouble with the folder is reported later.
-  _ = earlier_outputs(out, options.scene.path()) catch io.Error(_) { [] }
-  clearance.check_road(described)
-  built = World(described)
-  clearance.check_lanes(described, built)
-  findings = survey.run(described, built)
-  tables = report.tables(findings, described)
-
   io.make_folders(out)
   _lock = io.lock("{out}/")  // Two runs at once would mix their frames.
   clear_earlier_run(out, options.scene.path())
-  save_frames(findings[0], described, built, options)
+  save_frames(best, described, built, options)
   save_tables(tables, out)
   io.write_stdout(tables)
+}
+
+// No scene has more trees than a Size can count, so a larger number allows just the same choices.
+fn budget_of(most_trees: Nat) -> Size {
+  most_trees.decimal().parse_size_clamped() else panic("a Nat is written in digits")
+}
+
+fn run(options: Options) {
+  claim if options.most_trees is none { plans.make never called } else { survey.run never called }
+  claim before plans.make(_, _, budget) {
+    options.most_trees is some(most_trees) and budget == budget_of(most_trees)
+  }
+
+  described = read_scene(options.scene.path())
+
+  // A scene that would be overwritten is told so first. Trouble with the folder is reported later.
+  _ = earlier_outputs(options.out.path(), options.scene.path()) catch io.Error(_) { [] }
+  clearance.check_road(described)
+  built = World(described)
+  clearance.check_lanes(described, built)
+  match options.most_trees {
+    none => {
+      findings = survey.run(described, built)
+      publish(report.tables(findings, described), findings[0], described, built, options)
+    }
+    some(most_trees) => {
+      made = plans.make(described, built, budget_of(most_trees))
+      tables = report.tables_after_cutting(made, described, most_trees)
+      publish(tables, made[0].finding, described, built.without(made[0].entries()), options)
+    }
+  }
 }
 
 // Prints the message on standard error, with any control characters escaped, and returns the code.

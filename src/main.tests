@@ -478,3 +478,82 @@ test "a long barn after a bend lies along the road there" with scenarios {
     )
   )
 }
+
+// `rest` has the sites, and whatever else stands beside the road.
+fn straight_scene(length: Int, turnoff: Int, rest: Str) -> Text {
+  source = scene_text(
+    "[\{\"length\": {length}}]",
+    turnoff,
+    100,
+    `"view": {"frames_per_second": 2}, ` + rest,
+  )
+  source.replace(`"speed": 70`, `"speed": 72`)
+}
+
+fn expect_tables_after_cutting(source: Str, most_trees: Int, tables: Str) {
+  write_file("right.json", source)
+  expect run_command("right.json out --every 1000 --cut {most_trees}")
+    == CommandResult { stdout: tables }
+  expect read_file("out/warnings.txt") == tables
+}
+
+test "cutting one tree changes which site wins" with scenarios {
+  rest = """
+    "sites": [
+      \{"name": "Field", "at": 300, "offset": -34},
+      \{"name": "Stand", "at": 300, "offset": 20}
+    ],
+    "trees": [
+      \{"at": 220, "offset": 12, "kind": "maple"},
+      \{"at": 40, "offset": -15, "kind": "maple"}
+    ]
+    """
+  tables = """
+    Longest unbroken sighting of at least 100 pixels before the turnoff, with up to 1 tree cut
+
+    Rank  Site   Warning  Outbound  Inbound
+       1  Stand   12.5 s    12.5 s    3.5 s
+       2  Field   11.0 s    11.0 s    2.5 s
+
+    Every sighting, in seconds before the turnoff
+
+    Site   Direction  Appears  Vanishes  Lasts
+    Stand  outbound      13.5       1.0   12.5  noticed, longest
+    Stand  inbound        5.0       1.5    3.5  noticed, longest, in view from the start
+    Field  outbound      13.5       2.5   11.0  noticed, longest
+    Field  inbound        5.0       2.5    2.5  noticed, longest, in view from the start
+
+    Trees to cut
+
+    Site   Cut  Outbound  Inbound  Entries
+    Stand    0     7.0 s    3.5 s  none
+    Stand    1    12.5 s    3.5 s  trees[0]
+    Field    0    11.0 s    2.5 s  none
+
+    Where the seconds before the turnoff go
+
+    Site   Direction  Seen  Off view  Too small  Land  Barns  Trees
+    Stand  outbound   12.5       1.0        1.5   0.0    0.0    0.0
+    Stand  inbound     3.5       1.5        0.0   0.0    0.0    0.0
+    Field  outbound   11.0       2.5        1.5   0.0    0.0    0.0
+    Field  inbound     2.5       2.5        0.0   0.0    0.0    0.0
+
+    """
+  source = straight_scene(400, 300, rest)
+  with_tool(() => expect_tables_after_cutting(source, 1, tables))
+}
+
+test "the most trees to cut is any whole number from 0 up, and nothing else" with scenarios {
+  with_tool(() => {
+    for wrong in ["-1", "1.5", "2.0", "1e3", "two", ""] {
+      expect run_command("scene.json out --cut={wrong}").exit_code == 2
+    }
+
+    expect run_command("scene.json out --cut -1").exit_code == 2
+    expect run_command("scene.json out --cut").exit_code == 2
+    expect read_file("out/warnings.txt") is none
+    expect run_command("scene.json out --cut 100000000000000000000").stdout
+      .lines()[0]
+      .ends_with(", with up to 100,000,000,000,000,000,000 trees cut")
+  })
+}

@@ -1,8 +1,12 @@
 // The tables that the owner reads.
+import big { Nat }
 import unicode
+import ./causes { Cause }
+import ./plans { Plan }
 import ./scene { FrameRate, Scene }
 import ./sightings { Span }
 import ./survey { Finding, Trip }
+import ./woods
 
 // A number of frames in seconds, with enough places to tell one frame from the next.
 pub fn seconds(frames: Int, rate: FrameRate) -> Text {
@@ -64,10 +68,55 @@ fn sightings_table(findings: [Finding], described: Scene) -> Text {
   unicode.format_table(rows, [:left, :left, :right, :right, :right])
 }
 
-pub fn tables(findings: [Finding], described: Scene) -> Text {
+fn steps_table(made: [Plan], rate: FrameRate) -> Text {
+  var rows: List<List<Text>> = [["Site", "Cut", "Outbound", "Inbound", "Entries"]]
+  for plan in made {
+    for step in plan.steps {
+      entries = woods.entries_in(step.cut, plan.groves).map(entry => "trees[{entry}]")
+      rows.push([
+        plan.finding.site.name,
+        "{step.trees}",
+        "{seconds(step.score.outbound, rate)} s",
+        "{seconds(step.score.inbound, rate)} s",
+        if entries.is_empty() { "none" } else { entries.join(", ") },
+      ])
+    }
+  }
+
+  unicode.format_table(rows, [:left, :right, :right, :right])
+}
+
+fn causes_table(made: [Plan], rate: FrameRate) -> Text {
+  var rows: List<List<Text>> = [["Site", "Direction"] + Cause.all.map(cause => "{cause.heading}")]
+  for plan in made {
+    for (trip, frames) in [
+      (plan.finding.outbound, plan.outbound_causes),
+      (plan.finding.inbound, plan.inbound_causes),
+    ] {
+      names: List<Text> = [plan.finding.site.name, trip.drive.direction.name]
+      rows.push(names + causes.totals(frames).map(total => seconds(total, rate)))
+    }
+  }
+
+  unicode.format_table(rows, [:left, :left, :right, :right, :right, :right, :right, :right])
+}
+
+// `condition` ends the first heading.
+pub fn tables(findings: [Finding], described: Scene, condition: Str = "") -> Text {
   required = described.landmark.required_pixels.with_noun("pixel", "pixels")
-  "Longest unbroken sighting of at least {required} before the turnoff\n\n"
+  "Longest unbroken sighting of at least {required} before the turnoff{condition}\n\n"
     + ranking_table(findings, described)
     + "\nEvery sighting, in seconds before the turnoff\n\n"
     + sightings_table(findings, described)
+}
+
+pub fn tables_after_cutting(made: [Plan], described: Scene, most_trees: Nat) -> Text {
+  noun = if most_trees == Nat.from_u64(1) { "tree" } else { "trees" }
+  condition = ", with up to {most_trees.decimal().with_commas()} {noun} cut"
+  rate = described.view.frames_per_second
+  tables(made.map(plan => plan.finding), described, condition)
+    + "\nTrees to cut\n\n"
+    + steps_table(made, rate)
+    + "\nWhere the seconds before the turnoff go\n\n"
+    + causes_table(made, rate)
 }

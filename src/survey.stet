@@ -48,6 +48,10 @@ pub fn Trip.late_sightings(self) -> List<Span> {
 
 pub data Finding { site: Site, outbound: Trip, inbound: Trip }
 
+pub spec fn Finding.has(self, site: Site, trip: Trip) -> Bool {
+  identical(site, @site) and (identical(trip, @outbound) or identical(trip, @inbound))
+}
+
 pub fn Finding.score(self) -> Score {
   claim result.outbound == @outbound.warning.end - @outbound.warning.start
   claim result.inbound == @inbound.warning.end - @inbound.warning.start
