@@ -557,3 +557,308 @@ test "the most trees to cut is any whole number from 0 up, and nothing else" wit
       .ends_with(", with up to 100,000,000,000,000,000,000 trees cut")
   })
 }
+
+test "two trees that only help together are both cut" with scenarios {
+  rest = """
+    "sites": [\{"name": "Stand", "at": 290, "offset": 24}],
+    "trees": [
+      \{"at": 150, "offset": 7, "kind": "maple"},
+      \{"at": 230, "offset": 13.5, "kind": "maple"},
+      \{"at": 245, "offset": 16.5, "kind": "maple"}
+    ]
+    """
+  tables = """
+    Longest unbroken sighting of at least 100 pixels before the turnoff, with up to 2 trees cut
+
+    Rank  Site   Warning  Outbound  Inbound
+       1  Stand   12.0 s    12.0 s    0.0 s
+
+    Every sighting, in seconds before the turnoff
+
+    Site   Direction  Appears  Vanishes  Lasts
+    Stand  outbound      13.5       1.5   12.0  noticed, longest
+    Stand  inbound          -         -      -  never seen
+
+    Trees to cut
+
+    Site   Cut  Outbound  Inbound  Entries
+    Stand    0     4.5 s    0.0 s  none
+    Stand    2    12.0 s    0.0 s  trees[1], trees[2]
+
+    Where the seconds before the turnoff go
+
+    Site   Direction  Seen  Off view  Too small  Land  Barns  Trees
+    Stand  outbound   12.0       1.5        1.0   0.0    0.0    0.0
+    Stand  inbound     0.0       0.5        0.0   0.0    0.0    0.0
+
+    """
+  source = straight_scene(300, 290, rest)
+  with_tool(() => expect_tables_after_cutting(source, 2, tables))
+}
+
+test "a row that's over the limit isn't cut in part" with scenarios {
+  rest = """
+    "sites": [\{"name": "Stand", "at": 290, "offset": 24}],
+    "trees": [
+      \{"at": 200, "offset": 9, "kind": "maple", "until": 216},
+      \{"at": 260, "offset": 17, "kind": "maple", "keep": true}
+    ]
+    """
+  tables = """
+    Longest unbroken sighting of at least 100 pixels before the turnoff, with up to 2 trees cut
+
+    Rank  Site   Warning  Outbound  Inbound
+       1  Stand    5.0 s     5.0 s    0.0 s
+
+    Every sighting, in seconds before the turnoff
+
+    Site   Direction  Appears  Vanishes  Lasts
+    Stand  outbound      11.5       6.5    5.0  noticed, longest
+    Stand  outbound       5.0       1.5    3.5  noticed
+    Stand  inbound          -         -      -  never seen
+
+    Trees to cut
+
+    Site   Cut  Outbound  Inbound  Entries
+    Stand    0     5.0 s    0.0 s  none
+
+    Where the seconds before the turnoff go
+
+    Site   Direction  Seen  Off view  Too small  Land  Barns  Trees
+    Stand  outbound    8.5       1.5        1.0   0.0    0.0    3.5
+    Stand  inbound     0.0       0.5        0.0   0.0    0.0    0.0
+
+    """
+  source = straight_scene(300, 290, rest)
+  with_tool(() => expect_tables_after_cutting(source, 2, tables))
+}
+
+test "a row counts as all of its trees, and a kept tree stays" with scenarios {
+  rest = """
+    "sites": [\{"name": "Stand", "at": 290, "offset": 24}],
+    "trees": [
+      \{"at": 200, "offset": 9, "kind": "maple", "until": 216},
+      \{"at": 260, "offset": 17, "kind": "maple", "keep": true}
+    ]
+    """
+  tables = """
+    Longest unbroken sighting of at least 100 pixels before the turnoff, with up to 99 trees cut
+
+    Rank  Site   Warning  Outbound  Inbound
+       1  Stand   10.0 s    10.0 s    0.0 s
+
+    Every sighting, in seconds before the turnoff
+
+    Site   Direction  Appears  Vanishes  Lasts
+    Stand  outbound      11.5       1.5   10.0  noticed, longest
+    Stand  inbound          -         -      -  never seen
+
+    Trees to cut
+
+    Site   Cut  Outbound  Inbound  Entries
+    Stand    0     5.0 s    0.0 s  none
+    Stand    3    10.0 s    0.0 s  trees[0]
+
+    Where the seconds before the turnoff go
+
+    Site   Direction  Seen  Off view  Too small  Land  Barns  Trees
+    Stand  outbound   10.0       1.5        1.0   0.0    0.0    2.0
+    Stand  inbound     0.0       0.5        0.0   0.0    0.0    0.0
+
+    """
+  source = straight_scene(300, 290, rest)
+  with_tool(() => expect_tables_after_cutting(source, 99, tables))
+}
+
+test "of two trees that help as much, the earlier entry is cut" with scenarios {
+  rest = """
+    "sites": [\{"name": "Stand", "at": 290, "offset": 24}],
+    "trees": [\{"at": 220, "offset": 9, "height": 16}, \{"at": 110, "offset": 7, "height": 16}]
+    """
+  tables = """
+    Longest unbroken sighting of at least 100 pixels before the turnoff, with up to 1 tree cut
+
+    Rank  Site   Warning  Outbound  Inbound
+       1  Stand    8.0 s     8.0 s    0.0 s
+
+    Every sighting, in seconds before the turnoff
+
+    Site   Direction  Appears  Vanishes  Lasts
+    Stand  outbound       9.5       1.5    8.0  noticed, longest
+    Stand  inbound          -         -      -  never seen
+
+    Trees to cut
+
+    Site   Cut  Outbound  Inbound  Entries
+    Stand    0     4.0 s    0.0 s  none
+    Stand    1     8.0 s    0.0 s  trees[0]
+
+    Where the seconds before the turnoff go
+
+    Site   Direction  Seen  Off view  Too small  Land  Barns  Trees
+    Stand  outbound    8.0       1.5        1.0   0.0    0.0    4.0
+    Stand  inbound     0.0       0.5        0.0   0.0    0.0    0.0
+
+    """
+  source = straight_scene(300, 290, rest)
+  with_tool(() => expect_tables_after_cutting(source, 1, tables))
+}
+
+test "of two sites that tie, the one with fewer trees cut is first" with scenarios {
+  rest = """
+    "sites": [
+      \{"name": "Left", "at": 300, "offset": -20},
+      \{"name": "Right", "at": 300, "offset": 20}
+    ],
+    "trees": [
+      \{"at": 230, "offset": -12, "kind": "maple"},
+      \{"at": 370, "offset": -12, "kind": "maple"},
+      \{"at": 370, "offset": 12, "kind": "maple"}
+    ]
+    """
+  tables = """
+    Longest unbroken sighting of at least 100 pixels before the turnoff, with up to 2 trees cut
+
+    Rank  Site   Warning  Outbound  Inbound
+       1  Right   12.5 s    12.5 s   12.0 s
+       2  Left    12.5 s    12.0 s   12.5 s
+
+    Every sighting, in seconds before the turnoff
+
+    Site   Direction  Appears  Vanishes  Lasts
+    Right  outbound      13.5       1.0   12.5  noticed, longest
+    Right  inbound       13.5       1.5   12.0  noticed, longest
+    Left   outbound      13.5       1.5   12.0  noticed, longest
+    Left   inbound       13.5       1.0   12.5  noticed, longest
+
+    Trees to cut
+
+    Site   Cut  Outbound  Inbound  Entries
+    Right    0    12.5 s    6.5 s  none
+    Right    1    12.5 s   12.0 s  trees[2]
+    Left     0     6.5 s    6.0 s  none
+    Left     1     6.5 s   12.5 s  trees[1]
+    Left     2    12.0 s   12.5 s  trees[0], trees[1]
+
+    Where the seconds before the turnoff go
+
+    Site   Direction  Seen  Off view  Too small  Land  Barns  Trees
+    Right  outbound   12.5       1.0        1.5   0.0    0.0    0.0
+    Right  inbound    12.0       1.5        1.5   0.0    0.0    0.0
+    Left   outbound   12.0       1.5        1.5   0.0    0.0    0.0
+    Left   inbound    12.5       1.0        1.5   0.0    0.0    0.0
+
+    """
+  source = straight_scene(600, 300, rest)
+  with_tool(() => expect_tables_after_cutting(source, 2, tables))
+}
+
+test "with nothing cut, the last table still says what hides the lobster" with scenarios {
+  rest = """
+    "sites": [\{"name": "Stand", "at": 400, "offset": 40}],
+    "trees": [\{"at": 345, "offset": 14, "height": 16}],
+    "barns": [\{"at": 330, "offset": 22, "height": 12}],
+    "hills": [\{"at": 260, "offset": 20, "height": 10, "radius": 14}]
+    """
+  tables = """
+    Longest unbroken sighting of at least 100 pixels before the turnoff, with up to 0 trees cut
+
+    Rank  Site   Warning  Outbound  Inbound
+       1  Stand    2.0 s     1.0 s    2.0 s
+
+    Every sighting, in seconds before the turnoff
+
+    Site   Direction  Appears  Vanishes  Lasts
+    Stand  outbound       5.0       4.0    1.0  too brief, longest
+    Stand  outbound       3.5       3.0    0.5  too brief
+    Stand  inbound        5.0       3.0    2.0  noticed, longest, in view from the start
+
+    Trees to cut
+
+    Site   Cut  Outbound  Inbound  Entries
+    Stand    0     1.0 s    2.0 s  none
+
+    Where the seconds before the turnoff go
+
+    Site   Direction  Seen  Off view  Too small  Land  Barns  Trees
+    Stand  outbound    1.5       3.0        6.5   4.5    4.0    0.5
+    Stand  inbound     2.0       3.0        0.0   0.0    0.0    0.0
+
+    """
+  source = straight_scene(500, 400, rest)
+  with_tool(() => expect_tables_after_cutting(source, 0, tables))
+}
+
+test "over 16 entries that aren't kept are refused, but only with --cut" with scenarios {
+  maples = List.filled_by(
+    17,
+    index => "\{\"at\": {10 + 10 * index}, \"offset\": -20, \"kind\": \"maple\"}",
+  )
+  source = straight_scene(
+    300,
+    290,
+    `"sites": [{"name": "Stand", "at": 290, "offset": 24}], ` + "\"trees\": [{maples.join(", ")}]",
+  )
+  with_tool(() => {
+    write_file("many.json", source)
+    expect run_command("many.json out --every 1000").exit_code == 0
+    earlier = results_in("out")
+    for most_trees in [0, 1] {
+      ended = run_command("many.json out --cut {most_trees}")
+      expect ended.exit_code == 2 and ended.stdout == "" and ended.stderr.contains("keep")
+    }
+
+    expect results_in("out") == earlier
+    write_file("fewer.json", source.replace(`"at": 10,`, `"at": 10, "keep": true,`))
+    expect run_command("fewer.json out --every 1000 --cut 1").exit_code == 0
+  })
+}
+
+test "a tree in the drivers' way is refused even if it could be cut" with scenarios {
+  rest =
+    `"sites": [{"name": "Stand", "at": 500, "offset": -12}], "trees": [{"at": 300, "offset": 4.2}]`
+  with_tool(() => {
+    write_file("wrong.json", scene_text(straight, 500, 40, rest))
+    expect run_command("wrong.json out --cut 1")
+      == refused(`"trees[0].offset": puts it in the drivers' way near 300 m`)
+  })
+}
+
+// The first maple hides the lawn for a while, and the second is in view but hides nothing.
+const blocker = `{"at": 45, "offset": 5.5, "kind": "maple", "height": 9}`
+const bystander = `{"at": 70, "offset": -12, "kind": "maple"}`
+
+fn scene_with_trees(trees: [Text]) -> Text {
+  small_scene
+    .replace(`pixels": 5`, `pixels": 40`)
+    .replace(`"barns"`, "\"trees\": [{trees.join(", ")}], \"barns\"")
+}
+
+test "without --cut, keep changes nothing" with scenarios {
+  with_tool(() => {
+    write_file("plain.json", scene_with_trees([blocker, bystander]))
+    write_file("kept.json", scene_with_trees([blocker.replace("}", `, "keep": true}`), bystander]))
+    expect run_command("plain.json plain").exit_code == 0
+    expect run_command("kept.json kept").exit_code == 0
+    expect results_in("kept") == results_in("plain")
+  })
+}
+
+test "the frames lack the plan's trees, and the other trees keep their colors" with scenarios {
+  with_tool(() => {
+    // A tree's color goes by what's listed before it, so this one stands in for the cut tree.
+    out_of_sight = `{"at": 0, "offset": 2000, "kind": "maple", "height": 0.1}`
+    write_file("wooded.json", scene_with_trees([blocker, bystander]))
+    write_file("moved.json", scene_with_trees([out_of_sight, bystander]))
+    write_file("deleted.json", scene_with_trees([bystander]))
+    for name in ["wooded", "moved", "deleted"] {
+      expect run_command("{name}.json {name} --every 1").exit_code == 0
+    }
+
+    expect run_command("wooded.json cut --every 1 --cut 2").stdout.contains("s  trees[0]\n")
+    expect frames_in("cut") == frames_in("moved")
+    expect frames_in("cut") != frames_in("wooded") and frames_in("cut") != frames_in("deleted")
+    expect run_command("wooded.json uncut --every 1 --cut 0").exit_code == 0
+    expect frames_in("uncut") == frames_in("wooded")
+  })
+}
