@@ -23,6 +23,49 @@ shorter one and gray one that's too late. The blue mark is the turnoff, and the 
 
 It exits with 2 for a wrong scene or option, and with 3 if it can't write its output.
 
+## Which trees to cut
+
+`--cut N` gives each site its own plan, which is the best choice of at most N trees to cut. An entry
+in `trees` is cut whole or not at all, and never if it has `"keep": true`. At most 16 entries may be
+without that. Choices compare as sites do, and a tie goes to the one with fewer trees.
+
+    tmp/main examples/shore-road.json tmp/frames --cut 1
+
+    Rank  Site             Warning  Outbound  Inbound
+       1  On a post         17.7 s    17.7 s   10.4 s
+       2  By the stand      16.1 s    16.1 s   11.4 s
+       3  Across the road   14.1 s    14.1 s    9.4 s
+       …
+
+The first two tables are with each site's plan carried out, and the frames are with the best site's.
+Two more follow. *Trees to cut* has a row for each number of trees that buys something, and a site's
+last row is its plan. Entries are numbered from 0.
+
+    Site             Cut  Outbound  Inbound  Entries
+    On a post          0    12.8 s   10.4 s  none
+    On a post          1    17.7 s   10.4 s  trees[3]
+    …
+
+*Where the seconds before the turnoff go* puts each frame in the first column that fits, with the
+plan carried out.
+
+    Site             Direction  Seen  Off view  Too small  Land  Barns  Trees
+    On a post        outbound   17.7       0.2        9.7   6.2    0.7    0.0
+    On a post        inbound    11.8       2.2        2.9  11.1    0.0    2.4
+    …
+
+| Column | The lobster |
+|-|-|
+| Seen | reaches the required pixels |
+| Off view | would fall short with nothing hiding it, and its middle is out of view or behind |
+| Too small | would fall short with nothing hiding it |
+| Land | would fall short with no trees or barns. Hills, the road and the post are land |
+| Barns | would fall short with no trees |
+| Trees | is hidden by the trees that are left, whether kept or not |
+
+The scene is checked as it's described, so a tree in the drivers' way is refused even if it could be
+cut. On four cores, the example takes about 3 seconds for any N, and about 5 with 16 long rows.
+
 ## The scene
 
 A scene is a JSON file, in meters, km/h and degrees. Start from
@@ -38,7 +81,7 @@ and its `offset` is its distance right of the center line, or left if it's negat
 | `landmark` | `height`, `required_pixels` | `seconds_to_notice` 2 |
 | each of `sites` | `name`, `at`, `offset` | `lift` 0, the height of a post under the lobster |
 | each of `hills`, if any | `at`, `offset`, `height`, `radius` | |
-| each of `trees`, if any | `at`, `offset` | `height` 12, `kind` "pine" (or "maple"), and for a row, `until` and `spacing` 8 |
+| each of `trees`, if any | `at`, `offset` | `height` 12, `kind` "pine" (or "maple"), `keep` false, and for a row, `until` and `spacing` 8 |
 | each of `barns`, if any | `at`, `offset` | `length` 18, `width` 10, `height` 9 |
 | `view`, if given | | `width` 640 and `height` 360 in pixels, `field_of_view` 60, `eye_height` 1.2, `frames_per_second` 10 |
 
