@@ -75,8 +75,10 @@ claim before plans.make(described, built, _) {
   last read_scene returned parsed
     and identical(parsed, described)
     and identical(built, World(described))
-    and clearance.check_road(described) returned _
-    and clearance.check_lanes(described, built) returned _
+}
+
+claim before plans.make(described, built, _) {
+  clearance.check_road(described) returned _ and clearance.check_lanes(described, built) returned _
 }
 
 claim before io.make_folders(_, _) { survey.run returned _ or plans.make returned _ }

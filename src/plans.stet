@@ -4,13 +4,13 @@ import ./ranking
 import ./scene { Scene, Site }
 import ./search { Step }
 import ./survey { Finding }
-import ./woods { Grove, Woods }
+import ./woods { Groves, Woods }
 import ./world { World }
 
 // The steps choose among `groves`, and the last of them is the plan itself. The finding and the
 // causes are with that carried out.
 pub data Plan {
-  groves: List<Grove>,
+  groves: Groves,
   steps: List<Step>,
   finding: Finding,
   outbound_causes: List<Cause>,
@@ -30,6 +30,9 @@ fn plan_for(
   cuttable: Woods,
   stripped: Stripped,
 ) -> Plan {
+  claim identical(result.finding.site, site)
+  claim result.finding.is_measured_in(built.without(result.entries()), described)
+
   outlook = cuttable.outlook(site, described)
   steps = search.steps(cuttable.groves, budget, cut => outlook.score_after(cut))
   entries = woods.entries_in(steps[steps.size - 1].cut, cuttable.groves)
@@ -43,13 +46,74 @@ fn plan_for(
   }
 }
 
+// Whether a plan may be ranked above another. Ties in the better direction go by the other one,
+// then by fewer trees, and then by the order of the sites.
+spec fn may_precede(above: Plan, below: Plan, sites: [Site]) -> Bool {
+  (one, other) = (above.chosen(), below.chosen())
+  ranking.beats(above.finding.score(), below.finding.score())
+    or (not ranking.beats(below.finding.score(), above.finding.score())
+      and (one.trees < other.trees
+        or (one.trees == other.trees
+          and appears_before(sites, above.finding.site, below.finding.site))))
+}
+
+fn best_first(made: [Plan]) -> List<Plan> {
+  claim result.size == made.size
+  claim every plan in result {
+    any listed in made { identical(plan, listed) }
+  }
+
+  claim every listed in made {
+    any plan in result { identical(plan, listed) }
+  }
+
+  claim every lower in 0..result.size, higher in 0..lower {
+    may_precede(result[higher], result[lower], made.map(plan => plan.finding.site))
+  }
+
+  scores = made.map(plan => plan.finding.score())
+  ranking.rank_after_cutting(scores, made.map(plan => plan.chosen().trees))
+    .map(index => made[index])
+}
+
 // Returns a plan for each site that cuts at most `budget` trees, with the best site's first.
 pub fn make(described: Scene, built: World, budget: Size) -> List<Plan> {
+  // Every site is listed, and none twice.
+  claim if succeeds {
+    result.size == described.sites.size and every site in described.sites {
+      any plan in result { identical(plan.finding.site, site) }
+    }
+  }
+
+  // No site is ranked below one with a shorter warning.
+  claim if succeeds {
+    every lower in 0..result.size, higher in 0..lower {
+      survey.longest_sighting(result[higher].finding)
+          >= survey.longest_sighting(result[lower].finding)
+        and may_precede(result[higher], result[lower], described.sites)
+    }
+  }
+
+  // Each finding has the counts of a lobster at its own site, with just its own plan's trees gone.
+  claim if succeeds {
+    every plan in result {
+      plan.finding.is_measured_in(built.without(plan.entries()), described)
+    }
+  }
+
   cuttable = Woods(described, built)
   stripped = Stripped(built)
-  made = described.sites.map(site => plan_for(site, budget, described, built, cuttable, stripped))
-  ranking.rank_after_cutting(
-    made.map(plan => plan.finding.score()),
-    made.map(plan => plan.chosen().trees),
-  ).map(index => made[index])
+  var made = List<Plan>()
+  for index, site in described.sites {
+    invariant made.size == index
+    invariant every done, plan in made { identical(plan.finding.site, described.sites[done]) }
+    invariant every plan in made {
+      plan.finding.is_measured_in(built.without(plan.entries()), described)
+    }
+
+    made.push(plan_for(site, budget, described, built, cuttable, stripped))
+  }
+
+  prove identical(made.map(plan => plan.finding.site), described.sites)
+  best_first(made)
 }

@@ -46,6 +46,14 @@ pub fn rank(scores: [Score]) -> List<Int> {
 // The same, but of two sites that tie in both directions, the one with fewer trees cut goes first.
 pub fn rank_after_cutting(scores: [Score], trees_cut: [Size]) -> List<Int> {
   require trees_cut.size == scores.size
+  claim is_permutation(result, range_list(0, scores.size))
+  claim every site in result { 0 <= site < scores.size }
+  claim every lower in 0..result.size, higher in 0..lower {
+    (above, below) = (result[higher], result[lower])
+    beats(scores[above], scores[below])
+      or (not beats(scores[below], scores[above])
+        and (trees_cut[above], above) < (trees_cut[below], below))
+  }
 
   List
     .filled_by(scores.size, site => site)

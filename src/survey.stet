@@ -78,6 +78,17 @@ pub spec fn is_measured(
     }
 }
 
+// Whether both trips are measured for a lobster at the finding's own site.
+pub spec fn Finding.is_measured_in(self, built: World, described: Scene) -> Bool {
+  opaque
+
+  statue = built.statue_at(@site, described.landmark.height)
+  is_measured(@outbound, statue, :outbound, described, built)
+    and is_measured(@inbound, statue, :inbound, described, built)
+    and @outbound.required == described.landmark.required_pixels
+    and @inbound.required == described.landmark.required_pixels
+}
+
 fn drive_past(statue: Statue, direction: Direction, described: Scene, built: World) -> Trip {
   claim result.required == described.landmark.required_pixels
   claim is_measured(result, statue, direction, described, built)
@@ -96,7 +107,7 @@ fn drive_past(statue: Statue, direction: Direction, described: Scene, built: Wor
 
 // Only one lobster will be built, so the other sites stand empty meanwhile.
 pub fn try_site(site: Site, described: Scene, built: World) -> Finding {
-  claim identical(result.site, site)
+  claim identical(result.site, site) and result.is_measured_in(built, described)
 
   statue = built.statue_at(site, described.landmark.height)
   Finding {
@@ -106,7 +117,7 @@ pub fn try_site(site: Site, described: Scene, built: World) -> Finding {
   }
 }
 
-spec fn longest_sighting(finding: Finding) -> Int {
+pub spec fn longest_sighting(finding: Finding) -> Int {
   (outbound, inbound) = (finding.outbound.warning, finding.inbound.warning)
   max(outbound.end - outbound.start, inbound.end - inbound.start)
 }

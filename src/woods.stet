@@ -6,19 +6,43 @@ import ./drive { Direction, Drive }
 import ./mesh { Cluster }
 import ./patches { Patch }
 import ./ranking { Score }
-import ./scene { InvalidScene, Scene, Site }
+import ./scene { InvalidScene, Scene, Site, Trees }
 import ./sightings
 import ./world { Statue, World }
 
 // An entry in the scene's `trees` that isn't kept, and the number of trees in it.
 pub data Grove { entry: Size, trees: Size }
+pub type Groves = List<Grove> where it.size <= max_groves
+
+// Whether the groves are just the entries that aren't kept, in order, each with all of its trees.
+pub spec fn are_groves_of(groves: [Grove], rows: [Trees]) -> Bool {
+  (every grove in groves {
+    grove.entry < rows.size
+      and not rows[grove.entry].keep
+      and grove.trees == world.places_of(rows[grove.entry]).size
+  })
+    and (every later in 0..groves.size, earlier in 0..later {
+      groves[earlier].entry < groves[later].entry
+    })
+    and every entry, row in rows {
+      if not row.keep {
+        any grove in groves { grove.entry == entry }
+      }
+    }
+}
 
 // `clusters` has the scenery of each grove, and `cleared` is the world with all of them cut.
-pub type Woods { pub readonly groves: List<Grove>, clusters: List<List<Cluster>>, cleared: World }
+pub type Woods { pub readonly groves: Groves, clusters: List<List<Cluster>>, cleared: World }
 
 pub fn Woods.new(described: Scene, built: World) -> Woods {
+  claim fails == (described.trees.count(row => not row.keep) > max_groves)
+  claim if succeeds { are_groves_of(result.groves, described.trees) }
+
   var groves = List<Grove>()
   for entry, row in described.trees {
+    invariant are_groves_of(groves, described.trees[..entry])
+    invariant groves.size == described.trees[..entry].count(earlier => not earlier.keep)
+
     if not row.keep {
       groves.push(Grove { entry, trees: world.places_of(row).size })
     }
@@ -40,6 +64,16 @@ pub fn Woods.new(described: Scene, built: World) -> Woods {
 
 // The chosen groves' entries, in the scene's order.
 pub fn entries_in(cut: Choice, groves: [Grove]) -> List<Size> {
+  require groves.size <= max_groves
+  claim never panics
+  claim every entry in result {
+    any index, grove in groves { cut.has(index) and grove.entry == entry }
+  }
+
+  claim every index, grove in groves {
+    if cut.has(index) { result.has(grove.entry) }
+  }
+
   var entries = List<Size>()
   for index, grove in groves {
     if cut.has(index) { entries.push(grove.entry) }

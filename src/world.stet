@@ -118,12 +118,33 @@ pub fn World.clusters_of(self, entry: Size) -> List<Cluster> {
   @trees.filter(tree => tree.entry == entry).flat_map(tree => copy @scenery[tree.start..tree.end])
 }
 
+// Whether the scenery's cluster at `index` is part of a tree of one of the entries.
+spec fn belongs_to(index: Int, trees: [Tree], entries: [Size]) -> Bool {
+  any tree in trees { entries.has(tree.entry) and tree.start <= index < tree.end }
+}
+
+// Whether all of the entries' trees are gone from what's `left`, and all else is as it was.
+spec fn is_cut_from(left: [Cluster], whole: [Cluster], trees: [Tree], entries: [Size]) -> Bool {
+  left.size == whole.size and every index, cluster in left {
+    if belongs_to(index, trees, entries) {
+      cluster.triangles.size == 0
+    } else {
+      identical(cluster, whole[index])
+    }
+  }
+}
+
 // The world once these entries of the scene's `trees` are cut. Their clusters are left empty, so
 // that every other tree keeps its place in the scenery. A world that's built from fewer entries
 // would give those trees other colors.
 pub fn World.without(self, entries: [Size]) -> World {
+  claim identical(result.route, @route) and identical(result.land, @land)
+  claim is_cut_from(result.scenery, @scenery, @trees, entries)
+
   var scenery = copy @scenery
-  for tree in @trees {
+  for done, tree in @trees {
+    invariant is_cut_from(scenery, @scenery, @trees[..done], entries)
+
     if not entries.has(tree.entry) { continue }
     for index in tree.start..tree.end { scenery[index].triangles = [] }
   }
