@@ -22,9 +22,31 @@ pub fn Choice.includes(self, other: Choice) -> Bool { other.bits & ~@bits == 0 }
 // Of two choices, the one with the earliest grove that the other lacks has the lower key.
 pub fn Choice.sort_key(self) -> u16 { ~@bits.reverse_bits() }
 
+// Whether it has none but this many groves.
+pub spec fn Choice.is_among(self, groves: Int) -> Bool {
+  every grove in 0..16 {
+    if @has(grove) { grove < groves }
+  }
+}
+
 // Every choice among this many groves.
 pub fn all(groves: Size) -> List<Choice> {
   require groves <= max_groves
+  claim every cut: Choice { result.has(cut) == cut.is_among(groves) }
 
-  List.filled_by(1 << groves, bits => Choice { bits: u16(bits) })
+  found = List.filled_by(1 << groves, bits => Choice { bits: u16(bits) })
+  prove every cut: Choice { cut.is_among(groves) == (cut.bits < found.size) } by {
+    fits_in_bits(cut, groves)
+  }
+
+  prove every cut: Choice {
+    if cut.bits < found.size { found[cut.bits] == cut }
+  }
+
+  found
+}
+
+proof fn fits_in_bits(cut: Choice, groves: Size) {
+  require groves <= max_groves
+  claim cut.is_among(groves) == (cut.bits < (1 << groves)) by { cases groves }
 }

@@ -33,8 +33,7 @@ fn plan_for(
   claim identical(result.finding.site, site)
   claim result.finding.is_measured_in(built.without(result.entries()), described)
 
-  outlook = cuttable.outlook(site, described)
-  steps = search.steps(cuttable.groves, budget, cut => outlook.score_after(cut))
+  steps = search.steps(cuttable.groves, budget, cuttable.outlook(site, described))
   entries = woods.entries_in(steps[steps.size - 1].cut, cuttable.groves)
   finding = survey.try_site(site, described, built.without(entries))
   Plan {

@@ -4,14 +4,17 @@ fn groves_of(sizes: [Size]) -> List<Grove> {
   List.filled_by(sizes.size, entry => Grove { entry, trees: sizes[entry] })
 }
 
+// The steps for scores that are made up.
+fn steps_by(groves: [Grove], budget: Size, score_after: fn(Choice) -> Score) -> List<Step> {
+  worthwhile(allowed_choices(groves, budget).map(cut => {
+    Step { cut, trees: trees_in(cut, groves), score: score_after(cut) }
+  }))
+}
+
 // The entries of each step. `warning_after` is given a choice's entries.
-fn cuts_for(
-  sizes: [Size],
-  budget: Size,
-  warning_after: pure fn([Size]) -> Size,
-) -> List<List<Size>> {
+fn cuts_for(sizes: [Size], budget: Size, warning_after: fn([Size]) -> Size) -> List<List<Size>> {
   groves = groves_of(sizes)
-  found = steps(groves, budget, cut => {
+  found = steps_by(groves, budget, cut => {
     Score { outbound: warning_after(woods.entries_in(cut, groves)), inbound: 0 }
   })
 
@@ -76,5 +79,5 @@ test "the steps are the plans for each budget in turn, whatever the scores" (
     plans.push_unique(plan)
   }
 
-  expect steps(groves, Int(budget) % 20, cut => every_step[cut.bits].score) == plans
+  expect steps_by(groves, Int(budget) % 20, cut => every_step[cut.bits].score) == plans
 }
