@@ -86,7 +86,7 @@ pub spec fn is_landmark_unhidden(shapes: [Shape], x: Int, y: Int) -> Bool {
   }
 }
 
-spec fn unhidden_in_row(shapes: [Shape], window: Window, y: Int) -> Int {
+pub spec fn unhidden_in_row(shapes: [Shape], window: Window, y: Int) -> Int {
   range_list(window.left, window.right).count(x => is_landmark_unhidden(shapes, x, y))
 }
 

@@ -13,11 +13,18 @@ pub fn Choice.has(self, grove: Size) -> Bool {
 
 pub fn Choice.plus(self, grove: Size) -> Choice {
   require grove < max_groves
+  claim every other in 0..16 { result.has(other) == (other == grove or @has(other)) }
 
   Choice { bits: @bits | (u16(1) << grove) }
 }
 
-pub fn Choice.includes(self, other: Choice) -> Bool { other.bits & ~@bits == 0 }
+pub fn Choice.includes(self, other: Choice) -> Bool {
+  claim result == every grove in 0..16 {
+    if other.has(grove) { @has(grove) }
+  }
+
+  other.bits & ~@bits == 0
+}
 
 // Of two choices, the one with the earliest grove that the other lacks has the lower key.
 pub fn Choice.sort_key(self) -> u16 { ~@bits.reverse_bits() }
