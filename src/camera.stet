@@ -169,7 +169,7 @@ fn Camera.bounds_of(self, cluster: Cluster) -> Window? {
   Window { left, top, right, bottom }
 }
 
-spec fn Camera.shapes_in(self, cluster: Cluster) -> [Shape] {
+pub spec fn Camera.shapes_in(self, cluster: Cluster) -> [Shape] {
   bounds = @bounds_of(cluster) else return []
   cluster.triangles.filter_map(triangle => @shape_of(triangle, bounds))
 }

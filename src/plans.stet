@@ -1,5 +1,6 @@
 // Chooses the trees to cut for each site, and ranks the sites with their plans carried out.
 import ./causes { Cause, Stripped }
+import ./choices { Choice }
 import ./ranking
 import ./scene { Scene, Site }
 import ./search { Step }
@@ -22,6 +23,39 @@ pub fn Plan.chosen(self) -> Step { @steps[@steps.size - 1] }
 // The entries of the scene's `trees` that it cuts.
 pub fn Plan.entries(self) -> List<Size> { woods.entries_in(@chosen().cut, @groves) }
 
+// Whether the rival is what's measured for the plan's site, once that choice is cut.
+spec fn Plan.would_get(self, rival: Finding, cut: Choice, described: Scene, built: World) -> Bool {
+  woods.is_outcome(rival, cut, @finding.site, @groves, described, built)
+}
+
+// Whether each step is allowed, gives the warnings that it says, and beats those with fewer trees.
+// No allowed choice does better than all the steps that cut no more than it does.
+spec fn Plan.has_true_steps(self, budget: Int, described: Scene, built: World) -> Bool {
+  opaque
+
+  @steps[0].trees == 0
+    and search.is_rising(@steps)
+    and (every step in @steps {
+      search.is_allowed(step.cut, @groves, budget)
+        and step.trees == search.trees_cut_by(step.cut, @groves)
+        and every rival: Finding {
+          if @would_get(rival, step.cut, described, built) { step.score == rival.score() }
+        }
+    })
+    and every cut: Choice, rival: Finding {
+      if search.is_allowed(cut, @groves, budget) and @would_get(rival, cut, described, built) {
+        search.can_match(@steps, search.trees_cut_by(cut, @groves), rival.score())
+      }
+    }
+}
+
+// Whether the plan is all that the owner is promised.
+spec fn Plan.is_sound(self, budget: Int, described: Scene, built: World) -> Bool {
+  woods.are_groves_of(@groves, described.trees)
+    and @finding.is_measured_in(built.without(@entries()), described)
+    and @has_true_steps(budget, described, built)
+}
+
 fn plan_for(
   site: Site,
   budget: Size,
@@ -30,8 +64,8 @@ fn plan_for(
   cuttable: Woods,
   stripped: Stripped,
 ) -> Plan {
-  claim identical(result.finding.site, site)
-  claim result.finding.is_measured_in(built.without(result.entries()), described)
+  proved require cuttable.are_in(built) and woods.are_groves_of(cuttable.groves, described.trees)
+  claim identical(result.finding.site, site) and result.is_sound(budget, described, built)
 
   steps = search.steps(cuttable.groves, budget, cuttable.outlook(site, described))
   entries = woods.entries_in(steps[steps.size - 1].cut, cuttable.groves)
@@ -93,11 +127,8 @@ pub fn make(described: Scene, built: World, budget: Size) -> List<Plan> {
     }
   }
 
-  // Each finding has the counts of a lobster at its own site, with just its own plan's trees gone.
   claim if succeeds {
-    every plan in result {
-      plan.finding.is_measured_in(built.without(plan.entries()), described)
-    }
+    every plan in result { plan.is_sound(budget, described, built) }
   }
 
   cuttable = Woods(described, built)
@@ -106,13 +137,38 @@ pub fn make(described: Scene, built: World, budget: Size) -> List<Plan> {
   for index, site in described.sites {
     invariant made.size == index
     invariant every done, plan in made { identical(plan.finding.site, described.sites[done]) }
-    invariant every plan in made {
-      plan.finding.is_measured_in(built.without(plan.entries()), described)
-    }
+    invariant every plan in made { plan.is_sound(budget, described, built) }
 
     made.push(plan_for(site, budget, described, built, cuttable, stripped))
   }
 
   prove identical(made.map(plan => plan.finding.site), described.sites)
   best_first(made)
+}
+
+// A plan never cuts a kept tree or more than the budget.
+pub proof fn plans_are_allowed(plan: Plan, budget: Size, described: Scene, built: World) {
+  require plan.is_sound(budget, described, built)
+  claim every entry in plan.entries() { not described.trees[entry].keep }
+  claim search.trees_cut_by(plan.chosen().cut, plan.groves) <= budget
+}
+
+// No allowed choice beats a plan, or equals it with fewer trees.
+pub proof fn plans_are_best(
+  plan: Plan,
+  cut: Choice,
+  rival: Finding,
+  budget: Size,
+  described: Scene,
+  built: World,
+) {
+  require plan.is_sound(budget, described, built)
+  require search.is_allowed(cut, plan.groves, budget)
+    and plan.would_get(rival, cut, described, built)
+  claim not ranking.beats(rival.score(), plan.finding.score())
+  claim ranking.beats(plan.finding.score(), rival.score())
+    or search.trees_cut_by(cut, plan.groves) >= search.trees_cut_by(plan.chosen().cut, plan.groves)
+
+  prove plan.would_get(plan.finding, plan.chosen().cut, described, built)
+  prove plan.chosen().score == plan.finding.score()
 }

@@ -18,11 +18,21 @@ pub type World {
   pub readonly route: Road,
   pub readonly trees: List<Tree>,
   land: Ground,
-  scenery: List<Cluster>,
+  pub readonly scenery: List<Cluster>,
   barns_start: Size,
   trees_start: Size,
 }
   claim every cluster in @scenery { mesh.is_scenery(cluster.triangles) }
+  claim are_apart(@trees, @scenery.size)
+
+// Whether each tree is within the scenery, and shares none of it with another entry's.
+spec fn are_apart(trees: [Tree], clusters: Int) -> Bool {
+  every tree in trees {
+    tree.start <= tree.end <= clusters and every other in trees {
+      tree.entry == other.entry or tree.end <= other.start or other.end <= tree.start
+    }
+  }
+}
 
 fn stance_at(route: Road, land: Ground, at: F64, offset: F64) -> Stance {
   // It's at its place on the map, on the land, and lined up with the road at that place.
@@ -98,6 +108,7 @@ pub fn World.new(described: Scene) -> World {
       invariant every done in 0..entry { lists(trees, done, places_of(described.trees[done])) }
       invariant lists(trees, entry, places[..index])
       invariant every tree in trees { is_drawn(tree, described.trees, route, land, scenery) }
+      invariant are_apart(trees, scenery.size)
 
       stance = stance_at(route, land, at, row.offset)
       start = scenery.size
@@ -113,8 +124,24 @@ pub fn World.triangles_of(self, tree: Tree) -> List<Triangle> {
   @scenery[tree.start..tree.end].flat_map(cluster => cluster.triangles)
 }
 
+// Whether these are just the clusters of the entry's trees.
+pub spec fn World.has_as_entry(self, clusters: [Cluster], entry: Size) -> Bool {
+  (every cluster in clusters {
+    any index, drawn in @scenery {
+      belongs_to(index, @trees, [entry]) and identical(cluster, drawn)
+    }
+  })
+    and every index, drawn in @scenery {
+      if belongs_to(index, @trees, [entry]) {
+        any cluster in clusters { identical(cluster, drawn) }
+      }
+    }
+}
+
 // The scenery that one entry of the scene's `trees` adds.
 pub fn World.clusters_of(self, entry: Size) -> List<Cluster> {
+  claim @has_as_entry(result, entry)
+
   @trees.filter(tree => tree.entry == entry).flat_map(tree => copy @scenery[tree.start..tree.end])
 }
 
@@ -134,12 +161,18 @@ spec fn is_cut_from(left: [Cluster], whole: [Cluster], trees: [Tree], entries: [
   }
 }
 
+pub spec fn World.is_without(self, whole: World, entries: [Size]) -> Bool {
+  identical(@route, whole.route)
+    and identical(@land, whole.land)
+    and is_cut_from(@scenery, whole.scenery, whole.trees, entries)
+}
+
 // The world once these entries of the scene's `trees` are cut. Their clusters are left empty, so
 // that every other tree keeps its place in the scenery. A world that's built from fewer entries
 // would give those trees other colors.
 pub fn World.without(self, entries: [Size]) -> World {
-  claim identical(result.route, @route) and identical(result.land, @land)
-  claim is_cut_from(result.scenery, @scenery, @trees, entries)
+  claim never panics
+  claim result.is_without(self, entries)
 
   var scenery = copy @scenery
   for done, tree in @trees {
@@ -161,7 +194,7 @@ pub fn World.without_trees_or_barns(self) -> World {
 }
 
 // The lobster at one site, and its post if it has one. `middle` is half way up the lobster.
-pub type Statue { clusters: List<Cluster>, pub readonly middle: Point }
+pub type Statue { pub readonly clusters: List<Cluster>, pub readonly middle: Point }
 
 pub fn World.statue_at(self, site: Site, height: F64) -> Statue {
   // The lobster is `lift` above its site's own stance.
@@ -233,6 +266,15 @@ fn window_around(shapes: [Shape]) -> Window? {
 // For speed, this renders only the part of the view around the lobster. It's none if no part of the
 // statue is in view.
 pub fn World.render_around(self, statue: Statue, driver: Camera) -> Canvas? {
+  spec lobster = driver.all_shapes(statue.clusters)
+  claim (result is none) == lobster.is_empty()
+  claim if result is some(view) {
+    view.window.is_within(driver.view)
+      and (every piece in lobster { piece.bounds.is_within(view.window) })
+      and identical(view.shapes, driver.project(@scenery, view.window) + lobster)
+      and canvas.unhidden_pixels(view.shapes, view.window) == @unhidden_pixels(statue, driver)
+  }
+
   pieces = driver.project(statue.clusters, driver.view)
   prove identical(pieces, driver.all_shapes(statue.clusters))
   window = try window_around(pieces)
