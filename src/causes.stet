@@ -24,6 +24,8 @@ pub fn Stripped.new(built: World) -> Stripped {
 
 // The first cause that fits a frame with this count.
 fn Stripped.cause_of(self, pixels: Size, required: Int, statue: Statue, driver: Camera) -> Cause {
+  claim (result is :seen) == (pixels >= required)
+
   if is_sighting(pixels, required) { return :seen }
   if not is_sighting(statue.pixels_alone(driver), required) {
     return if driver.has_in_view(statue.middle) { :too_small } else { :off_view }
@@ -34,8 +36,16 @@ fn Stripped.cause_of(self, pixels: Size, required: Int, statue: Statue, driver: 
   :trees
 }
 
+// Whether each frame before the turnoff's has one cause, and just the sightings are :seen.
+pub spec fn explains(frames: [Cause], trip: Trip) -> Bool {
+  frames.size == trip.drive.turnoff
+    and every frame, cause in frames { (cause is :seen) == (trip.pixels[frame] >= trip.required) }
+}
+
 // The cause of each frame before the turnoff's, on a trip past this site.
 pub fn Stripped.explain(self, trip: Trip, site: Site, described: Scene) -> List<Cause> {
+  claim explains(result, trip)
+
   statue = @bare.statue_at(site, described.landmark.height)
   parallel.filled_by(trip.drive.turnoff, frame => {
     driver = trip.drive.camera_at(frame, described, @bare.route)
@@ -45,5 +55,11 @@ pub fn Stripped.explain(self, trip: Trip, site: Site, described: Scene) -> List<
 
 // The number of frames with each cause, in the order of `Cause.all`.
 pub fn totals(frames: [Cause]) -> List<Size> {
+  // Every frame is in exactly one column.
+  claim result.size == Cause.all.size and result.sum() == frames.size
+  claim every column, cause in Cause.all {
+    result[column] == frames.count(each_one => each_one == cause)
+  }
+
   Cause.all.map(cause => frames.count(each_one => each_one == cause))
 }

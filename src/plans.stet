@@ -53,6 +53,8 @@ spec fn Plan.has_true_steps(self, budget: Int, described: Scene, built: World) -
 spec fn Plan.is_sound(self, budget: Int, described: Scene, built: World) -> Bool {
   woods.are_groves_of(@groves, described.trees)
     and @finding.is_measured_in(built.without(@entries()), described)
+    and causes.explains(@outbound_causes, @finding.outbound)
+    and causes.explains(@inbound_causes, @finding.inbound)
     and @has_true_steps(budget, described, built)
 }
 
