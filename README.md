@@ -133,13 +133,27 @@ Proved, for every run that gets as far as an answer:
   splits a sighting only at the turnoff. The warning is one of them, unless it's empty. Writing
   them and the ranking out as tables is only tested.
 - Every site is ranked once, and never below a site with a shorter warning. Ties go by the other
-  direction, and then by the scene's order.
-- Adding, removing or reordering other sites changes none of a site's counts or warnings.
+  direction, then by fewer trees cut, and then by the scene's order.
+- Adding, removing or reordering other sites changes none of a site's counts or warnings. With
+  `--cut`, that's only tested.
 - Every frame that's saved is of the site that ranks first. Its file has the view that was counted,
   pixel for pixel, above the caption. The colors, and so that the lobster stands out, are only
   tested, and so is the choice of frames.
 - The tables that are saved are this survey's, and are saved only after the frames. A run removes
   only warnings.txt and files with a frame's name. Telling a frame's name is only tested.
+
+Proved with `--cut`:
+- A plan never cuts a kept tree or more than N. No allowed choice would give a better warning if it
+  were cut and rendered, or an equal one with fewer trees. Finding the trees in a row is only tested,
+  and so is the tie between choices with as many trees.
+- A site's counts, and the saved frames, are of the scenery with just its plan's trees gone. The
+  rest keeps its shapes and colors. That deleting the entries from the scene gives the same counts
+  is only tested.
+- Each row of *Trees to cut* has the warnings that its choice would give, and beats the rows above
+  it. No allowed choice beats all the rows that cut no more trees than it does.
+- Every frame before the turnoff's is in exactly one column of the last table, and is under *Seen*
+  just if it's a sighting. Which other column it goes in is only tested, and so is writing out the
+  two tables.
 
 Checked on every run, which stops with a panic if one fails:
 - In every frame before the turnoff's, the driver is still short of the turnoff. The driver gets to

@@ -59,3 +59,14 @@ test "a plan is allowed, gives what it promises, and can't be bettered by hand" 
 
   expect plans_that_cut >= 6
 }
+
+test "a site's plan doesn't depend on the other sites" {
+  var rng = random.new(4)
+  for _ in 0..4 {
+    described = wooded_scene(edit rng)
+    for plan in make(described, World(described), 3) {
+      alone = Scene { ..described, sites: [plan.finding.site] }
+      expect make(alone, World(alone), 3) == [plan]
+    }
+  }
+}
