@@ -42,18 +42,10 @@ pub fn all(groves: Size) -> List<Choice> {
   claim every cut: Choice { result.has(cut) == cut.is_among(groves) }
 
   found = List.filled_by(1 << groves, bits => Choice { bits: u16(bits) })
-  prove every cut: Choice { cut.is_among(groves) == (cut.bits < found.size) } by {
-    fits_in_bits(cut, groves)
-  }
 
   prove every cut: Choice {
     if cut.bits < found.size { found[cut.bits] == cut }
   }
 
   found
-}
-
-proof fn fits_in_bits(cut: Choice, groves: Size) {
-  require groves <= max_groves
-  claim cut.is_among(groves) == (cut.bits < (1 << groves)) by { cases groves }
 }

@@ -66,10 +66,6 @@ fn blockers_at(rows: [List<Hit?>], column: Size, depth: F64) -> Choice {
   var blockers = Choice {}
   for grove, row in rows {
     invariant blockers.is_among(grove)
-    invariant every done in 0..grove {
-      column < rows[done].size
-        and blockers.has(done) == (rows[done][column] is some(tree) and tree.depth <= depth)
-    }
 
     if row[column] is some(tree) and tree.depth <= depth { blockers = blockers.plus(grove) }
   }
@@ -127,13 +123,7 @@ pub fn find(cleared: Canvas, groves: [List<Shape>]) -> List<Patch> {
   }
 
   var patches = List<Patch>()
-  for line in 0..cleared.rows.size {
-    invariant every cut: Choice {
-      total_left(patches, cut) == shown_in_rows(cut, cleared, groves, line)
-    }
-
-    add_row(edit patches, cleared, groves, line)
-  }
+  for line in 0..cleared.rows.size { add_row(edit patches, cleared, groves, line) }
 
   patches
 }
@@ -165,23 +155,6 @@ pub spec fn is_left(
     }
 }
 
-proof fn pixel_is_as_rendered(
-  standing: [Shape],
-  cut: Choice,
-  cleared: Canvas,
-  groves: [List<Shape>],
-  line: Size,
-  column: Size,
-) {
-  require is_left(standing, cut, cleared, groves)
-  require line < cleared.window.height() and column < cleared.window.width()
-  claim shows_after(cut, cleared, groves, line, column) == canvas.is_landmark_unhidden(
-    standing,
-    cleared.window.left + column,
-    cleared.window.top + line,
-  )
-}
-
 // The patches that are left add up to the count that a new rendering would give.
 pub proof fn count_is_as_rendered(
   standing: [Shape],
@@ -197,8 +170,6 @@ pub proof fn count_is_as_rendered(
   prove every line in 0..window.height(), column in 0..window.width() {
     shows_after(cut, cleared, groves, line, column)
       == canvas.is_landmark_unhidden(standing, window.left + column, window.top + line)
-  } by {
-    pixel_is_as_rendered(standing, cut, cleared, groves, line, column)
   }
 
   prove every line in 0..window.height() {

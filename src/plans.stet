@@ -138,7 +138,6 @@ pub fn make(described: Scene, built: World, budget: Size) -> List<Plan> {
   var made = List<Plan>()
   for index, site in described.sites {
     invariant made.size == index
-    invariant every done, plan in made { identical(plan.finding.site, described.sites[done]) }
     invariant every plan in made { plan.is_sound(budget, described, built) }
 
     made.push(plan_for(site, budget, described, built, cuttable, stripped))
@@ -171,6 +170,5 @@ pub proof fn plans_are_best(
   claim ranking.beats(plan.finding.score(), rival.score())
     or search.trees_cut_by(cut, plan.groves) >= search.trees_cut_by(plan.chosen().cut, plan.groves)
 
-  prove plan.would_get(plan.finding, plan.chosen().cut, described, built)
   prove plan.chosen().score == plan.finding.score()
 }

@@ -23,8 +23,6 @@ fn trees_in(cut: Choice, groves: [Grove]) -> Size {
 
   var trees = 0
   for index, grove in groves {
-    invariant trees == trees_cut_by(cut, groves[..index])
-
     if cut.has(index) { trees += grove.trees }
   }
 

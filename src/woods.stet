@@ -72,7 +72,6 @@ pub fn Woods.new(described: Scene, built: World) -> Woods {
 
   var groves = List<Grove>()
   for entry, row in described.trees {
-    invariant are_groves_of(groves, described.trees[..entry])
     invariant groves.size == described.trees[..entry].count(earlier => not earlier.keep)
 
     if not row.keep {
@@ -174,8 +173,6 @@ fn warning_after(cut: Choice, approach: Approach, required: Int) -> Size {
   prove every trip: Trip {
     if foretells(approach, required, cut, trip) { longest.frames() == trip.warning.frames() }
   } by {
-    prove every frame in 0..pixels.size { pixels[frame] == trip.pixels[frame] }
-    prove sightings.is_unbroken(pixels, required, trip.warning.start, trip.warning.end)
     prove sightings.is_unbroken(trip.pixels, required, longest.start, longest.end)
   }
 

@@ -108,7 +108,6 @@ pub fn World.new(described: Scene) -> World {
       invariant every done in 0..entry { lists(trees, done, places_of(described.trees[done])) }
       invariant lists(trees, entry, places[..index])
       invariant every tree in trees { is_drawn(tree, described.trees, route, land, scenery) }
-      invariant are_apart(trees, scenery.size)
 
       stance = stance_at(route, land, at, row.offset)
       start = scenery.size
@@ -175,9 +174,7 @@ pub fn World.without(self, entries: [Size]) -> World {
   claim result.is_without(self, entries)
 
   var scenery = copy @scenery
-  for done, tree in @trees {
-    invariant is_cut_from(scenery, @scenery, @trees[..done], entries)
-
+  for tree in @trees {
     if not entries.has(tree.entry) { continue }
     for index in tree.start..tree.end { scenery[index].triangles = [] }
   }
@@ -276,7 +273,6 @@ pub fn World.render_around(self, statue: Statue, driver: Camera) -> Canvas? {
   }
 
   pieces = driver.project(statue.clusters, driver.view)
-  prove identical(pieces, driver.all_shapes(statue.clusters))
   window = try window_around(pieces)
   shapes = driver.project(@scenery, window) + pieces
   proof canvas.other_shapes_change_nothing(window, shapes, @all_shapes(statue, driver))
