@@ -64,7 +64,7 @@ plan carried out.
 | Trees | is hidden by the trees that are left, whether kept or not |
 
 The scene is checked as it's described, so a tree in the drivers' way is refused even if it could be
-cut. On four cores, the example takes about 3 seconds for any N, and about 5 with 16 long rows.
+cut. On four cores, the example takes about 3 seconds for any N, and about 6 with 16 long rows.
 
 ## The scene
 
@@ -116,10 +116,10 @@ Proved, for every run that gets as far as an answer:
   number of pixels in the whole view where the lobster is nearer than everything else, though only
   a small window is drawn to find it. No ground, road, tree, barn or post is taken for the lobster.
   Projecting the triangles, with their bounds and depths, is only tested.
-- Every barn and every tree is in the scenery, built from its own description. Each is at its own
-  place, on the land, and in line with the road there. So is the lobster, raised by its `lift`. The
-  models' shapes are only tested, and so is finding the places along a row, the road's direction and
-  the land's height.
+- Until a plan cuts some, every barn and every tree is in the scenery, built from its own
+  description. Each is at its own place, on the land, and in line with the road there. So is the
+  lobster, raised by its `lift`. The models' shapes are only tested, and so is finding the places
+  along a row, the road's direction and the land's height.
 - Every site, barn and tree was tried against the road, and every lobster, post and tree against
   both drivers' paths, and none was found in the way. That's done before the folder is made or
   cleared, and before a table is printed. Gathering a thing's triangles, and finding whether it's in
@@ -144,8 +144,8 @@ Proved, for every run that gets as far as an answer:
 
 Proved with `--cut`:
 - A plan never cuts a kept tree or more than N. No allowed choice would give a better warning if it
-  were cut and rendered, or an equal one with fewer trees. Finding the trees in a row is only tested,
-  and so is the tie between choices with as many trees.
+  were cut and rendered, or an equal one with fewer trees. Reading N and finding the trees in a row
+  are only tested, and so is the tie between choices with as many trees.
 - A site's counts, and the saved frames, are of the scenery with just its plan's trees gone. The
   rest keeps its shapes and colors. That deleting the entries from the scene gives the same counts
   is only tested.
