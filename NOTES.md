@@ -1,7 +1,10 @@
 # Notes
 
 ## Open questions about the spec
-None.
+- What if a driver would pass through the lobster or its post at one of the `--heights`? The ticket
+  asks for a figure at every height, but rule 8 allows none there. For now the whole run is refused,
+  as it would be if that were the scene's own height, and the message names the site and the height.
+  The other way would be a mark in that one cell, but the ticket's figures have no remarks.
 
 ## Rules that must always hold
 1. Nearer hills and objects always hide farther ones.
@@ -12,14 +15,18 @@ None.
 6. The saved frames are the best site's, and show the very pixels that were counted.
 7. A site's result doesn't depend on which other sites are being considered.
 8. No answer comes from a scene in which something stands in the road, or a driver passes through
-   a tree, the lobster or its post.
+   a tree, the lobster or its post. That holds for the lobster at each of the `--heights` too.
 9. Every tree and barn that's described is drawn, on the land, where and how it's described, but
    for the trees that a site's plan cuts.
 10. Deleting a plan's entries from the scene, and running without `--cut`, gives that site just the
     sightings that were promised.
 11. A plan never cuts a kept tree or more than N, and no allowed choice beats it, or equals it with
     fewer trees.
-12. Every frame before the turnoff's is in exactly one column of the last table.
+12. Every frame before the turnoff's is in exactly one column of *Where the seconds before the
+    turnoff go*.
+13. With `--heights`, the column for the scene's own height is the first table's Warning column.
+14. A figure in that table doesn't depend on which other heights are listed.
+15. The ranking, the plans and the frames are always those of the scene's own height.
 
 ## Other rules
 - A site's better direction decides its rank, and its other direction only breaks a tie. So a site
@@ -41,6 +48,11 @@ None.
   earliest entry that the other lacks.
 - N has no upper limit, and the heading writes it with commas, as it does the pixels. The limit of
   16 entries holds even for `--cut 0`, and counts those that hide nothing or have over N trees.
+- A lobster of another height is built as it would be if the scene gave that height, so its post is
+  as tall as before, but thicker or thinner.
+- The limit of six is on the heights that are listed, so there may be seven columns. A height may
+  start with zeros. Its range is checked as it's written, but then it's rounded to about 16 digits,
+  as the scene's is, so two heights that differ only beyond that count as one given twice.
 - The view reaches half a pixel beyond the centers of its outer pixels, so a lobster whose middle is
   there isn't "off view". A lobster's own foot is at the top of its post. The driveway is land.
 - A pixel where something else is exactly as near as the lobster doesn't count.
