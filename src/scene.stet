@@ -11,7 +11,7 @@ pub const max_hill_radius = 1000.0
 
 type Offset = F64 where it.abs() <= max_offset, "must be from -2000 to 2000 m"
 type HillRadius = F64 where 5 <= it <= max_hill_radius, "must be from 5 to 1000 m"
-type Extent = F64 where 0.1 <= it <= 500, "must be from 0.1 to 500 m"
+pub type Extent = F64 where 0.1 <= it <= 500, "must be from 0.1 to 500 m"
 type Lift = F64 where 0 <= it <= 500, "must be from 0 to 500 m"
 type Length = F64 where 10 <= it <= 50_000, "must be from 10 to 50000 m"
 type Turn = F64 where it.abs() <= 360, "must be from -360 to 360 degrees"
