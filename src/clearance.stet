@@ -3,7 +3,7 @@ import vectors { vec2 }
 import ./drive { Direction }
 import ./mesh { Triangle }
 import ./road { Road }
-import ./scene { InvalidScene, Scene }
+import ./scene { Extent, InvalidScene, Scene }
 import ./world { World }
 
 // Anything this close counts as touching. The owner allows up to 10 cm.
@@ -114,6 +114,20 @@ pub fn check_lanes(described: Scene, built: World) {
   for tree in built.trees {
     if place_in_the_way(built.triangles_of(tree), described, built.route) is some(place) {
       fail refusal("trees[{tree.entry}]", "in the drivers' way", place)
+    }
+  }
+}
+
+// A lobster of another height may reach a lane that the scene's own leaves clear. That goes for a
+// shorter one too, whose claws are lower.
+pub fn check_heights(heights: [Extent], described: Scene, built: World) {
+  for height in heights {
+    for index, site in described.sites {
+      solids = built.statue_at(site, height).triangles()
+      if place_in_the_way(solids, described, built.route) is some(place) {
+        message = refusal("sites[{index}]", "in the drivers' way", place).message
+        fail InvalidScene { message: "{message}, if it's {height} m tall as in --heights" }
+      }
     }
   }
 }

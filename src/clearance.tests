@@ -66,3 +66,29 @@ test "the road stops at its ends" {
     expect verdict(described) == expected
   }
 }
+
+fn verdict_on_heights(heights: [Extent], described: Scene) -> Text {
+  check_heights(heights, described, World(described)) catch e { return e.message }
+  "accepted"
+}
+
+// Its own lobster is 8 m tall, and its second site is just off the road.
+fn on_the_verge() -> Scene {
+  var described = scene_of(plan_of([stretch(100)]), 50)
+  described.sites.push(Site { name: "Verge", at: 50, offset: 3.6 })
+  described
+}
+
+test "a taller lobster's tail can reach a lane that the scene's own leaves clear" {
+  expect verdict_on_heights([6, 8, 14], on_the_verge()) == "accepted"
+  expect verdict_on_heights([6, 8, 15.5], on_the_verge())
+    == `"sites[1].offset": puts it in the drivers' way near 50 m, `
+      + "if it's 15.5 m tall as in --heights"
+}
+
+test "so can a shorter lobster's claws" {
+  var described = on_the_verge()
+  described.view.eye_height = 5
+  expect verdict_on_heights([5, 8, 30], described) == "accepted"
+  expect verdict_on_heights([5, 6, 8, 30], described).ends_with("if it's 6 m tall as in --heights")
+}
