@@ -1,0 +1,66 @@
+import random
+import ./samples { between, deleting, wooded_scene }
+
+// The warning that the owner gets by deleting these entries, and typing the height into the scene.
+fn warning_by_hand(site: Site, height: Extent, entries: [Size], described: Scene) -> Size {
+  var edited = deleting(entries, described)
+  edited.sites = [site]
+  edited.landmark.height = height
+  found = survey.run(edited, World(edited))[0]
+  max(found.outbound.warning.frames(), found.inbound.warning.frames())
+}
+
+// A shorter lobster, the scene's own and a taller one.
+fn some_heights(edit rng: random.Rng, described: Scene) -> List<Extent> {
+  [between(edit rng, 4, 9), described.landmark.height, between(edit rng, 11, 20)]
+}
+
+test "each figure is the warning of a scene with that height, in whichever direction is better" {
+  var rng = random.new(5), turned_around = 0
+  for _ in 0..6 {
+    described = wooded_scene(edit rng)
+    built = World(described)
+    (heights, findings) = (some_heights(edit rng, described), survey.run(described, built))
+    compared = make(heights, findings, described, built)
+    expect compared.heights == heights
+    expect compared.rows == findings.map(finding => Row {
+      site: finding.site,
+      warnings: heights.map(height => warning_by_hand(finding.site, height, [], described)),
+    })
+
+    for finding in findings {
+      own = finding.score()
+      turned_around += heights.count(height => {
+        other = survey.try_site(finding.site, with_height(height, described), built).score()
+        (own.outbound - own.inbound) * (other.outbound - other.inbound) < 0
+      })
+    }
+  }
+
+  expect turned_around >= 2  // The scenes do have sites whose better direction changes.
+}
+
+test "each site's own plan is carried out at every height" {
+  var rng = random.new(6), helped = 0
+  for _ in 0..6 {
+    described = wooded_scene(edit rng)
+    built = World(described)
+    (heights, made) = (some_heights(edit rng, described), plans.make(described, built, 3))
+    compared = make_after_cutting(heights, made, described, built)
+    expect compared.heights == heights
+    expect compared.rows == made.map(plan => Row {
+      site: plan.finding.site,
+      warnings: heights.map(height => {
+        warning_by_hand(plan.finding.site, height, plan.entries(), described)
+      }),
+    })
+
+    for row in compared.rows {
+      helped += [0, 2].count(column => {
+        row.warnings[column] > warning_by_hand(row.site, heights[column], [], described)
+      })
+    }
+  }
+
+  expect helped >= 2  // The scenes do have plans that matter at the other heights.
+}
