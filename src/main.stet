@@ -1,15 +1,17 @@
-// over-the-hill SCENE OUT [--every N] [--cut N]
+// over-the-hill SCENE OUT [--every N] [--cut N] [--heights LIST]
 //
 // Prints how many seconds of warning each site in the scene gives, and saves that in the folder
 // OUT, along with frames of the drive past the best site. With --cut, it first chooses the trees to
-// cut for each site.
+// cut for each site. With --heights, it also says what a smaller or a bigger lobster would give.
 import big { Nat }
 import cli
 import cores
 import io
 import system
 import ./clearance
+import ./comparison
 import ./frames
+import ./heights { Heights }
 import ./plans
 import ./report
 import ./scene { InvalidScene, Scene, Site }
@@ -23,10 +25,15 @@ data Options {
   out: cli.File,           // the folder for the table and the best site's frames
   stride: frames.Stride?,  // save every Nth frame, in place of one for each second
   most_trees: Nat?,        // cut up to N trees for each site, and say what else hides the landmark
+  heights: Heights?,       // compare up to six heights of landmark, in meters, as in 6,8,14
 }
 
 Options is cli.Cli {
-  scene as "SCENE", out as "OUT", stride as "--every N", most_trees as "--cut N"
+  scene as "SCENE",
+  out as "OUT",
+  stride as "--every N",
+  most_trees as "--cut N",
+  heights as "--heights LIST"
 }
 
 const table_name = "warnings.txt"
@@ -203,14 +210,21 @@ fn run(options: Options) {
   clearance.check_road(described)
   built = World(described)
   clearance.check_lanes(described, built)
+  columns = options.heights.map(listed => listed.columns(described.landmark.height))
+  if columns is some(tried) { clearance.check_heights(tried, described, built) }
+  rate = described.view.frames_per_second
   match options.most_trees {
     none => {
       findings = survey.run(described, built)
-      publish(report.tables(findings, described), findings[0], described, built, options)
+      compared = columns.map(tried => comparison.make(tried, findings, described, built))
+      tables = report.with_heights(report.tables(findings, described), compared, rate)
+      publish(tables, findings[0], described, built, options)
     }
     some(most_trees) => {
       made = plans.make(described, built, budget_of(most_trees))
-      tables = report.tables_after_cutting(made, described, most_trees)
+      compared = columns.map(tried => comparison.make_after_cutting(tried, made, described, built))
+      others = report.tables_after_cutting(made, described, most_trees)
+      tables = report.with_heights(others, compared, rate)
       publish(tables, made[0].finding, described, built.without(made[0].entries()), options)
     }
   }

@@ -2,6 +2,7 @@
 import big { Nat }
 import unicode
 import ./causes { Cause }
+import ./comparison { Comparison }
 import ./plans { Plan }
 import ./scene { FrameRate, Scene }
 import ./sightings { Span }
@@ -101,6 +102,16 @@ fn causes_table(made: [Plan], rate: FrameRate) -> Text {
   unicode.format_table(rows, [:left, :left, :right, :right, :right, :right, :right, :right])
 }
 
+fn heights_table(compared: Comparison, rate: FrameRate) -> Text {
+  var rows: List<List<Text>> = [["Site"] + compared.heights.map(height => "{height} m")]
+  for row in compared.rows {
+    name: List<Text> = [row.site.name]
+    rows.push(name + row.warnings.map(frames => "{seconds(frames, rate)} s"))
+  }
+
+  unicode.format_table(rows, [:left] + List.filled(compared.heights.size, unicode.Align.right))
+}
+
 // `condition` ends the first heading.
 pub fn tables(findings: [Finding], described: Scene, condition: Str = "") -> Text {
   required = described.landmark.required_pixels.with_noun("pixel", "pixels")
@@ -119,4 +130,10 @@ pub fn tables_after_cutting(made: [Plan], described: Scene, most_trees: Nat) -> 
     + steps_table(made, rate)
     + "\nWhere the seconds before the turnoff go\n\n"
     + causes_table(made, rate)
+}
+
+// The other tables, and after them the comparison of heights if there is one.
+pub fn with_heights(others: Str, compared: Comparison?, rate: FrameRate) -> Text {
+  by_height = compared else return others
+  others + "\nWarning by the lobster's height\n\n" + heights_table(by_height, rate)
 }
