@@ -5,6 +5,7 @@ import server/scenarios {
   CommandResult, read_file, read_file_bytes, run_command, start_command, write_file,
 }
 import ./obstacles { Verdict }
+import ./samples
 
 // The trip takes 5 seconds, with the turnoff 3 seconds from the start. "Shed" is inside a barn.
 const small_scene = """
@@ -1058,5 +1059,57 @@ test "a wrong list of heights is refused, and the message names the option" with
     }
 
     expect read_file("out/warnings.txt") is none
+  })
+}
+
+const heights_heading = "\nWarning by the lobster's height\n\n"
+
+// The figures under this heading, from top to bottom. The sites' names have to be single words.
+fn column_in(output: Str, height: Str) -> List<Text> {
+  lines = (output.cut_text(heights_heading).1 else panic("expected the heights' table")).lines()
+  at = lines[0].words().list().find(height) else panic("expected a column for the height")
+  lines[1..].map(line => "{line.words().list()[at]}")
+}
+
+test "--heights only adds a table, whose columns don't depend on each other" with scenarios {
+  set_time_limit(120s)
+  var rng = random.new(each(1, 2, 3))
+  described = samples.wooded_scene(edit rng)
+  options = "--every 5 {each("", "--cut 3")}"
+  with_tool(() => {
+    write_file("wooded.json", json.encode(described))
+    plain = run_command("wooded.json plain {options}").stdout
+    many = run_command("wooded.json many {options} --heights 25,4,7.5,0.1,10,16").stdout
+    expect many.starts_with(plain + heights_heading)
+    expect frames_in("many") == frames_in("plain") and frames_in("many").any(ppm => ppm is not none)
+
+    warnings: List<Text> = plain.lines()[3..5].map(line => "{line.words().list()[2]}")
+    expect column_in(many, "10") == warnings
+    for height in ["4", "16"] {
+      alone = run_command("wooded.json alone {options} --heights {height}").stdout
+      expect column_in(alone, height) == column_in(many, height)
+      expect column_in(alone, "10") == warnings
+    }
+  })
+}
+
+test "a height that a driver would pass through is refused, and the last results stay"
+    with scenarios {
+  rest = """
+    "sites": [
+      \{"name": "Stand", "at": 100, "offset": -40},
+      \{"name": "Verge", "at": 60, "offset": -4, "lift": {each(0, 20)}}
+    ]
+    """
+  options = "--every 1000 {each("", "--cut 1")}"
+  with_tool(() => {
+    write_file("verge.json", straight_scene(120, 100, rest))
+    expect run_command("verge.json out {options} --heights 6").exit_code == 0
+    earlier = results_in("out")
+    expect run_command("verge.json out {options} --heights 80,6") == refused(
+      `"sites[1].offset": puts it in the drivers' way near 60 m, `
+        + "if it's 80 m tall as in --heights"
+    )
+    expect results_in("out") == earlier
   })
 }
