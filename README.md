@@ -66,6 +66,31 @@ plan carried out.
 The scene is checked as it's described, so a tree in the drivers' way is refused even if it could be
 cut. On four cores, the example takes about 3 seconds for any N, and about 6 with 16 long rows.
 
+## A smaller or bigger lobster
+
+`--heights` takes one to six different heights in meters, from 0.1 to 500, and adds a last table,
+*Warning by the lobster's height*. The scene's own height always has a column.
+
+    tmp/main examples/shore-road.json tmp/frames --heights 6,8,14
+
+    Site                6 m     8 m    10 m    14 m
+    Across the road  12.7 s  13.7 s  14.1 s  14.5 s
+    On a post        12.7 s  12.8 s  12.8 s  12.9 s
+    Behind the barn   4.8 s   5.2 s  12.7 s  12.8 s
+    By the stand     12.0 s  12.1 s  12.1 s  12.2 s
+    Cousin's knoll    9.7 s  12.0 s  12.1 s  12.1 s
+
+Each figure is the site's warning with a lobster of that height, in whichever direction is then
+better. The ranking, the plans and the frames are still those of the scene's own height. With
+`--cut`, a site's plan is carried out in every column of its row.
+
+If a driver would pass through the lobster or its post at one of the heights, the run is refused.
+Leave out that height, or move the site.
+
+    "sites[1].offset": puts it in the drivers' way near 652 m, if it's 500 m tall as in --heights
+
+On four cores, the example takes about 4 seconds with six heights.
+
 ## The scene
 
 A scene is a JSON file, in meters, km/h and degrees. Start from
@@ -151,9 +176,9 @@ Proved with `--cut`:
   is only tested.
 - Each row of *Trees to cut* has the warnings that its choice would give, and beats the rows above
   it. No allowed choice beats all the rows that cut no more trees than it does.
-- Every frame before the turnoff's is in exactly one column of the last table, and is under *Seen*
-  just if it's a sighting. Which other column it goes in is only tested, and so is writing out the
-  two tables.
+- Every frame before the turnoff's is in exactly one column of *Where the seconds before the
+  turnoff go*, and is under *Seen* just if it's a sighting. Which other column it goes in is only
+  tested, and so is writing out the two tables.
 
 Checked on every run, which stops with a panic if one fails:
 - In every frame before the turnoff's, the driver is still short of the turnoff. The driver gets to
