@@ -121,6 +121,10 @@ pub fn check_lanes(described: Scene, built: World) {
 // A lobster of another height may reach a lane that the scene's own leaves clear. That goes for a
 // shorter one too, whose claws are lower.
 pub fn check_heights(heights: [Extent], described: Scene, built: World) {
+  claim succeeds == every height in heights, site in described.sites {
+    place_in_the_way(built.statue_at(site, height).triangles(), described, built.route) is none
+  }
+
   for height in heights {
     for index, site in described.sites {
       solids = built.statue_at(site, height).triangles()

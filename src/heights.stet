@@ -5,6 +5,7 @@ const max_listed = 6
 
 // What's given for --heights.
 pub type Heights { listed: List<Extent> }
+  claim every later in 0..@listed.size, earlier in 0..later { @listed[earlier] != @listed[later] }
 
 Heights is Shown {
   fn text(self) -> Text { @listed.map(height => "{height}").join(",") }
@@ -43,6 +44,10 @@ fn parse_height(word: Str) -> Extent? {
 
 // The listed heights and the scene's own, each once, shortest first.
 pub fn Heights.columns(self, own: Extent) -> List<Extent> {
+  claim result.has(own) and every height in @listed { result.has(height) }
+  claim every height in result { height == own or @listed.has(height) }
+  claim every later in 0..result.size, earlier in 0..later { result[earlier] < result[later] }
+
   var columns = copy @listed
   columns.push_unique(own)
   columns.sorted_by(height => height)

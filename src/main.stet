@@ -88,6 +88,28 @@ claim before plans.make(described, built, _) {
   clearance.check_road(described) returned _ and clearance.check_lanes(described, built) returned _
 }
 
+// And for a lobster of each height that's compared.
+claim before comparison.make(columns, _, described, built) {
+  clearance.check_heights(columns, described, built) returned _
+}
+
+claim before comparison.make_after_cutting(columns, _, described, built) {
+  clearance.check_heights(columns, described, built) returned _
+}
+
+// A comparison has the sites in the order of the survey or the plans, and is in the same world.
+claim before comparison.make(_, findings, described, built) {
+  any survey.run(surveyed, world_used) returned ranked {
+    identical(ranked, findings) and identical(surveyed, described) and identical(world_used, built)
+  }
+}
+
+claim before comparison.make_after_cutting(_, made, described, built) {
+  any plans.make(surveyed, uncut, _) returned ranked {
+    identical(ranked, made) and identical(surveyed, described) and identical(uncut, built)
+  }
+}
+
 claim before io.make_folders(_, _) { survey.run returned _ or plans.make returned _ }
 claim before clear_earlier_run(_, _) { survey.run returned _ or plans.make returned _ }
 claim before io.write_stdout(_) { survey.run returned _ or plans.make returned _ }
@@ -165,17 +187,31 @@ fn save_tables(tables: Str, out: Path) {
   io.save(path_in(out, table_name), tables)
 }
 
-// The table that's saved is the survey's or the plans', and it comes after all the frames.
+// The tables that are saved are the survey's or the plans', followed by any comparison that was
+// made. They come after all the frames.
 claim before save_tables(tables, _) {
-  save_frames returned _
-    and ((any survey.run(described, _) returned findings {
-      tables == report.tables(findings, described)
-    })
-      or any plans.make(described, _, _) returned made {
-        any report.tables_after_cutting(listed, reported, _) returned written {
-          identical(listed, made) and identical(reported, described) and tables == written
-        }
-      })
+  save_frames returned _ and any report.with_heights(_, _, _) returned written { tables == written }
+}
+
+claim before report.with_heights(others, _, rate) {
+  (any survey.run(described, _) returned findings {
+    others == report.tables(findings, described) and rate == described.view.frames_per_second
+  })
+    or any plans.make(described, _, _) returned made {
+      any report.tables_after_cutting(listed, reported, _) returned written {
+        identical(listed, made)
+          and identical(reported, described)
+          and others == written
+          and rate == described.view.frames_per_second
+      }
+    }
+}
+
+claim before report.with_heights(_, compared, _) {
+  if compared is some(shown) {
+    (any comparison.make(_, _, _, _) returned made { identical(made, shown) })
+      or any comparison.make_after_cutting(_, _, _, _) returned made { identical(made, shown) }
+  }
 }
 
 fn publish(tables: Str, best: Finding, described: Scene, built: World, options: Options) {
@@ -201,6 +237,19 @@ fn run(options: Options) {
   claim if options.most_trees is none { plans.make never called } else { survey.run never called }
   claim before plans.make(_, _, budget) {
     options.most_trees is some(most_trees) and budget == budget_of(most_trees)
+  }
+
+  // The heights are compared just if they're asked for, and no folder is changed until they pass.
+  claim before clearance.check_heights(tried, checked, _) {
+    options.heights is some(listed) and identical(tried, listed.columns(checked.landmark.height))
+  }
+
+  claim before report.with_heights(_, compared, _) {
+    (compared is none) == (options.heights is none)
+  }
+
+  claim before publish(_, _, _, _, _) {
+    options.heights is none or clearance.check_heights returned _
   }
 
   described = read_scene(options.scene.path())

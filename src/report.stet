@@ -134,6 +134,8 @@ pub fn tables_after_cutting(made: [Plan], described: Scene, most_trees: Nat) -> 
 
 // The other tables, and after them the comparison of heights if there is one.
 pub fn with_heights(others: Str, compared: Comparison?, rate: FrameRate) -> Text {
+  claim result.starts_with(others) and if compared is none { result == others }
+
   by_height = compared else return others
   others + "\nWarning by the lobster's height\n\n" + heights_table(by_height, rate)
 }

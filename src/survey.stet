@@ -177,7 +177,7 @@ pub proof fn other_sites_change_nothing(one: Scene, other: Scene, built: World) 
   }
 }
 
-proof fn trips_agree(
+pub proof fn trips_agree(
   here: Trip,
   there: Trip,
   statue: Statue,
