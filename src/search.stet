@@ -111,6 +111,7 @@ pub fn steps(groves: [Grove], budget: Size, outlook: Outlook) -> List<Step> {
       and step.score == outlook.score_after(step.cut)
   }
 
+  // No allowed choice was left untried, so none can beat the steps that are kept.
   prove every cut in allowed {
     any step in tried { step.cut == cut }
   }
