@@ -180,6 +180,17 @@ Proved with `--cut`:
   turnoff go*, and is under *Seen* just if it's a sighting. Which other column it goes in is only
   tested, and so is writing out the two tables.
 
+Proved with `--heights`:
+- The columns are the listed heights and the scene's own, each once, shortest first. The rows are
+  the ranked sites, in order. Reading the list and writing out the table are only tested.
+- Each figure is the longer of the two warnings that are measured for a lobster of that height at
+  that site, with the scene's view and required pixels. With `--cut`, just that site's plan's trees
+  are gone. So a figure doesn't depend on the other heights, and the one for the scene's own height
+  is the warning that the site was ranked by.
+- The ranking, the plans and the frames come from the scene as it was read, with its own height.
+- At every height, each lobster and post was tried against both drivers' paths, and none was found
+  in the way, before the folder is made or cleared. Finding whether it's in the way is only tested.
+
 Checked on every run, which stops with a panic if one fails:
 - In every frame before the turnoff's, the driver is still short of the turnoff. The driver gets to
   each frame's place within 0.1 ms of that frame's time, across changes of speed, and less than a
