@@ -136,60 +136,57 @@ the example takes about 2 seconds, and one 50 km stretch over a minute.
 
 ## What's proved and what's tested
 
-Proved, for every run that gets as far as an answer:
-- Each pixel shows the nearest of the projected triangles that cover it. A frame's count is the
-  number of pixels in the whole view where the lobster is nearer than everything else, though only
-  a small window is drawn to find it. No ground, road, tree, barn or post is taken for the lobster.
-  Projecting the triangles, with their bounds and depths, is only tested.
-- Until a plan cuts some, every barn and every tree is in the scenery, built from its own
-  description. Each is at its own place, on the land, and in line with the road there. So is the
-  lobster, raised by its `lift`. The models' shapes are only tested, and so is finding the places
-  along a row, the road's direction and the land's height.
-- Every site, barn and tree was tried against the road, and every lobster, post and tree against
-  both drivers' paths, and none was found in the way. That's done before the folder is made or
-  cleared, and before a table is printed. Gathering a thing's triangles, and finding whether it's in
-  the way, are only tested.
-- Each site has two trips, one in each direction, with the counts for the lobster that's built for
-  that site. Placing the driver's eye is only tested.
-- A direction's warning is a run of frames that all reach the required count, it ends by the
-  turnoff's frame, no such run is longer, and none as long is earlier. Frames from the turnoff's on
-  can't change its length.
-- A trip's list of sightings has every frame that reaches the count and no other, in order, and
-  splits a sighting only at the turnoff. The warning is one of them, unless it's empty. Writing
-  them and the ranking out as tables is only tested.
+The proofs are about runs that get as far as an answer. They start from the scene as it was read and
+the shapes that are built from it, and end at the figures that go into the tables. What comes before
+and after that is listed under *Only tested*.
+
+Proved:
+- Nearer things hide farther ones at every pixel. A frame's count is the number of pixels in the
+  whole view where the lobster is nearer than everything else. No ground, road, tree, barn or post
+  is taken for the lobster.
+- Every barn and tree is in the scenery, unless a plan cuts the tree. Each is built from its own
+  description, and stands on the land at its own place, in line with the road. So does the lobster,
+  raised by its `lift`.
+- Every site, barn and tree was tried against the road, and every lobster and tree against both
+  drivers' paths, and none was found in the way. That's done before the folder is made or cleared,
+  and before a table is printed.
+- Each site is driven past in both directions, with its own lobster.
+- A direction's warning is the longest unbroken run of frames that reach the required count before
+  the turnoff, and the earliest if there's a tie. Later frames can't change its length.
+- A trip's list of sightings has just the frames that reach the count, in order, and splits a
+  sighting only at the turnoff. If there's a warning, it's in the list.
 - Every site is ranked once, and never below a site with a shorter warning. Ties go by the other
   direction, then by fewer trees cut, and then by the scene's order.
 - Adding, removing or reordering other sites changes none of a site's counts or warnings. With
   `--cut`, that's only tested.
-- Every frame that's saved is of the site that ranks first. Its file has the view that was counted,
-  pixel for pixel, above the caption. The colors, and so that the lobster stands out, are only
-  tested, and so is the choice of frames.
-- The tables that are saved are this survey's, and are saved only after the frames. A run removes
-  only warnings.txt and files with a frame's name. Telling a frame's name is only tested.
+- Every saved frame is of the site that ranks first, and shows the view that was counted, pixel for
+  pixel, above its caption.
+- The saved tables are this run's, and are saved only after the frames. A run removes only
+  warnings.txt and files with a frame's name.
 
 Proved with `--cut`:
-- A plan never cuts a kept tree or more than N. No allowed choice would give a better warning if it
-  were cut and rendered, or an equal one with fewer trees. Reading N and finding the trees in a row
-  are only tested, and so is the tie between choices with as many trees.
+- A plan never cuts a kept tree or more than N. No allowed choice would give a better warning, or do
+  as well in both directions with fewer trees. The tie between choices with as many trees is only
+  tested.
 - A site's counts, and the saved frames, are of the scenery with just its plan's trees gone. The
   rest keeps its shapes and colors. That deleting the entries from the scene gives the same counts
   is only tested.
-- Each row of *Trees to cut* has the warnings that its choice would give, and beats the rows above
-  it. No allowed choice beats all the rows that cut no more trees than it does.
+- Each row of *Trees to cut* has the warnings that its choice would give, and beats that site's rows
+  above it. For any allowed choice, one of those rows does at least as well with no more trees.
 - Every frame before the turnoff's is in exactly one column of *Where the seconds before the
-  turnoff go*, and is under *Seen* just if it's a sighting. Which other column it goes in is only
-  tested, and so is writing out the two tables.
+  turnoff go*. The sightings, and no others, are under *Seen*. Which column the rest go in is only
+  tested.
 
 Proved with `--heights`:
 - The columns are the listed heights and the scene's own, each once, shortest first. The rows are
-  the ranked sites, in order. Reading the list and writing out the table are only tested.
-- Each figure is the longer of the two warnings that are measured for a lobster of that height at
-  that site, with the scene's view and required pixels. With `--cut`, just that site's plan's trees
-  are gone. So a figure doesn't depend on the other heights, and the one for the scene's own height
-  is the warning that the site was ranked by.
-- The ranking, the plans and the frames come from the scene as it was read, with its own height.
-- At every height, each lobster and post was tried against both drivers' paths, and none was found
-  in the way, before the folder is made or cleared. Finding whether it's in the way is only tested.
+  the ranked sites, in order.
+- Each figure is the warning in the better direction for a lobster of that height at that site, with
+  the scene's view and required pixels. With `--cut`, just that site's plan's trees are gone.
+- A figure doesn't depend on the other heights. The one for the scene's own height is the warning
+  that the site was ranked by.
+- The ranking, the plans and the frames are those of the scene's own height.
+- No tables are saved until the lobster of every height has been tried against both drivers' paths,
+  and none was found in the way. That a refused height leaves the folder as it was is only tested.
 
 Checked on every run, which stops with a panic if one fails:
 - In every frame before the turnoff's, the driver is still short of the turnoff. The driver gets to
@@ -199,11 +196,15 @@ Checked on every run, which stops with a panic if one fails:
 - The whole view of each saved frame has the count that was measured for it.
 
 Only tested:
-- The projection and whole scenes' counts, against a ray caster, and the timing, against a driver
-  who's timed meter by meter.
-- Whether something's in the way, on both sides of the limit, against models that try the road
-  every 4 cm.
-- The shapes of the road, land and objects, reading scenes, the tables, the colors and the captions.
-  The lobster's red pixels are counted in the saved files.
+- Reading the scene and the options.
+- The shapes of the road, the land and the objects, including the lobster's post, and where the
+  trees of a row fall. The land is known to be wrong beside a switchback (see REVIEWS.md).
+- Placing the driver's eye, and turning the shapes into a view. Views and whole scenes' counts are
+  compared with a ray caster's, and the timing with a driver who's timed meter by meter.
+- Finding whether something's in the way. That's tested on both sides of the limit, against models
+  that try the road every 4 cm.
+- Writing the figures out as tables, and that the printed tables are the saved ones.
+- Which frames are saved, their names, their captions and their colors. The lobster's red pixels are
+  counted in the saved files.
 - That a folder with a table has just that table's frames, after a kill, a power cut, a failing disk
   or two runs at once.
