@@ -54,3 +54,48 @@ None of these counts as a bug, but each could mislead or hinder you.
   leave a hidden `.saving~` file, which a later run may not remove.
 - 5 km of road lined with trees, 16 rows of forest, a hedge of 20,000 trees and a 1920 by 1080 view.
   Each took under 20 s and 300 MB. No road over 5 km was tried.
+
+## 2027-01-09, a second review, at c115e12
+
+**No new bug was found.** The switchback bug above is still there: both of its sites get 0.0 s.
+
+### For the owner to decide
+None of these counts as a bug, but each could mislead you. The scenes have a 10 m lobster, 40
+required pixels and a level road at 70 km/h, unless they say otherwise.
+- **A tree can slip between two frames.** On a straight 600 m road at 90 km/h, put the turnoff at
+  600, a site at 600 with offset 80, and a 3 m pine at 391 with offset 6. The site gets 11.6 s, and
+  `--cut 1` blames trees for 0.0 s. With the pine at 390 or 392, it gets 7.9 s or 8.0 s, and at 30
+  frames a second, 7.5 s. More pixels, which README.md suggests, don't help. Should so short a break
+  always count, or never?
+- **`--cut` can fell a row for what's only the pixel grid.** In the example, `--cut 10` has Cousin's
+  knoll cut the ten maples of `trees[7]`, to go from 9.4 s to 10.5 s inbound. With a view two, three
+  or four times as wide and high, and the required pixels to match, it gets 10.4 s or 10.5 s with
+  nothing cut, and that's its plan. Should a plan have to buy some least amount?
+- **A row's `spacing` is measured along the center line, and not from trunk to trunk,** which no
+  page says. So a row thins out on the outside of a bend. Give 200 m straight, an 80 m turn of -90
+  and 200 m straight, the turnoff at 240, and a site at 240 with offset 70. Pines from 200 until 280
+  at offset 45 with spacing 4 stand 7.5 m apart, and the site gets 5.7 s through the gaps. With the
+  trunks really 4 m apart (spacing 2.12), it gets 1.8 s, which is too brief to notice.
+- **One spot can get two warnings, since its `at` also turns the lobster.** Give 600 m straight, a
+  40 m turn of 90 and 200 m straight, with the turnoff at 600. A site at 600 with offset 60 gets
+  17.0 s. The same spot, given as 674.5 with offset 25.5, is edge-on to the approach and gets
+  12.1 s. Only NOTES.md says which way the lobster faces. Should a site be able to choose?
+
+### What was tried
+- `--cut` against a plain run for every allowed choice, in 463 random scenes with kept and
+  repeated entries. All 1,389 sites' rows of *Trees to cut* matched, ties included, and so did the
+  rankings. *Barns* and *Trees* matched plain runs with those things deleted.
+- The land beside 498 winding, hilly roads with no switchback. It stayed within 25 cm of the road's
+  height at 10 m out, and hills never buried the road. Beside 200 straight climbs, it had no hump.
+- 40 crests against a line of sight worked out separately. The lobster appeared within 0.15 s of it.
+- 200 scenes, each described in other ways. Rows as single trees, repeated hills and barns, and
+  twice the speed at twice the frame rate gave just the same frames of warning. Another 2 km of road
+  beyond the end, or the driveway on the other side, moved an outbound warning by 0.2 s at most.
+  Nine times the pixels moved 5 of 1,200 warnings by over 1 s, and five times the frames moved 3.
+  The worst of each was nearly 5 s.
+- Large scenes, each in under a minute and about 500 MB or less, with few frames saved: one 50 km
+  stretch, 20 km lined with trees, 1,000 stretches, 1,000 hills, 200 sites with `--cut`, 16 entries
+  on 10 km at 60 frames a second, and a 3840 by 2160 view.
+- Odd values of `--every` and `--cut`, names that nearly match, a byte order mark, UTF-16, and file
+  names that aren't UTF-8. A folder or a pipe under an output's name, and limits on file size and
+  open files. A run that failed while saving exited with 3, and left no table.
