@@ -1113,3 +1113,20 @@ test "a height that a driver would pass through is refused, and the last results
     expect results_in("out") == earlier
   })
 }
+
+test "an option that's given twice is refused by name, and the last results stay" with scenarios {
+  with_tool(() => {
+    expect run_command("scene.json out").exit_code == 0
+    earlier = results_in("out")
+    for (options, name) in [
+      ("--heights 6 --heights 8", "--heights"),
+      ("--heights bad --heights 8", "--heights"),
+      ("--cut 1 --every 5 --cut 1", "--cut"),
+      ("--every=3 --every 3", "--every"),
+    ] {
+      ended = run_command("scene.json out {options}")
+      expect ended.exit_code == 2 and ended.stdout == "" and ended.stderr.contains(name)
+      expect results_in("out") == earlier
+    }
+  })
+}
