@@ -21,7 +21,8 @@ second, and the first and last of each direction's longest sighting. `--every 1`
 Under each frame is its pixel count and a timeline of the trip. Red is the longest sighting, amber a
 shorter one and gray one that's too late. The blue mark is the turnoff, and the white one is now.
 
-It exits with 2 for a wrong scene or option, and with 3 if it can't write its output.
+It exits with 2 for a wrong scene, or an option that's wrong or given twice, and with 3 if it can't
+write its output.
 
 ## Which trees to cut
 

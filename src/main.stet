@@ -285,7 +285,10 @@ fn report_error(exit_code: u8, message: Str) -> u8 {
 }
 
 fn main() -> u8 {
-  options = cli.read<Options>("over-the-hill") catch e { return cli.report(e) }
+  options = cli.read<Options>("over-the-hill", reject_repeats: true) catch e {
+    return cli.report(e)
+  }
+
   run(options) catch failure {
     return match failure {
       InvalidScene(invalid) => report_error(2, invalid.message)
