@@ -1130,3 +1130,92 @@ test "an option that's given twice is refused by name, and the last results stay
     }
   })
 }
+
+// The road turns left through a quarter circle. `rest` has the site and the trees.
+fn bend_scene(required_pixels: Int, rest: Str) -> Text {
+  stretches = `[{"length": 200}, {"length": 80, "turn": -90}, {"length": 200}]`
+  scene_text(stretches, 240, required_pixels, rest)
+}
+
+const behind_the_outer_row = """
+  "sites": [\{"name": "Stand", "at": 240, "offset": 70}],
+  "trees": [\{"at": 200, "until": 280, "offset": 45, "spacing": 4}]
+  """
+
+fn at_two_frames_a_second(source: Str) -> Text {
+  source
+    .replace(`"speed": 70`, `"speed": 72`)
+    .replace(`"sites"`, `"view": {"frames_per_second": 2}, "sites"`)
+}
+
+test "a row on the outside of a bend has no gaps, and is too many trees to cut" with scenarios {
+  tables = """
+    Longest unbroken sighting of at least 60 pixels before the turnoff, with up to 37 trees cut
+
+    Rank  Site   Warning  Outbound  Inbound
+       1  Stand    1.5 s     1.5 s    1.0 s  too brief to notice
+
+    Every sighting, in seconds before the turnoff
+
+    Site   Direction  Appears  Vanishes  Lasts
+    Stand  outbound       3.5       2.0    1.5  too brief, longest
+    Stand  inbound        3.5       3.0    0.5  too brief
+    Stand  inbound        2.5       1.5    1.0  too brief, longest
+
+    Trees to cut
+
+    Site   Cut  Outbound  Inbound  Entries
+    Stand    0     1.5 s    1.0 s  none
+
+    Where the seconds before the turnoff go
+
+    Site   Direction  Seen  Off view  Too small  Land  Barns  Trees
+    Stand  outbound    1.5       1.5        0.0   0.0    0.0    9.0
+    Stand  inbound     1.5       1.5        0.0   0.0    0.0    9.0
+
+    """
+  source = at_two_frames_a_second(bend_scene(60, behind_the_outer_row))
+  with_tool(() => expect_tables_after_cutting(source, 37, tables))
+}
+
+test "a row on the inside of a bend has fewer trees to cut" with scenarios {
+  rest = """
+    "sites": [\{"name": "Stand", "at": 240, "offset": -38}],
+    "trees": [\{"at": 170, "until": 310, "offset": -30}]
+    """
+  tables = """
+    Longest unbroken sighting of at least 120 pixels before the turnoff, with up to 12 trees cut
+
+    Rank  Site   Warning  Outbound  Inbound
+       1  Stand    7.5 s     7.0 s    7.5 s
+
+    Every sighting, in seconds before the turnoff
+
+    Site   Direction  Appears  Vanishes  Lasts
+    Stand  outbound      12.0       5.0    7.0  noticed, longest, in view from the start
+    Stand  inbound       12.0       4.5    7.5  noticed, longest, in view from the start
+
+    Trees to cut
+
+    Site   Cut  Outbound  Inbound  Entries
+    Stand    0     2.0 s    4.5 s  none
+    Stand   12     7.0 s    7.5 s  trees[0]
+
+    Where the seconds before the turnoff go
+
+    Site   Direction  Seen  Off view  Too small  Land  Barns  Trees
+    Stand  outbound    7.0       5.0        0.0   0.0    0.0    0.0
+    Stand  inbound     7.5       4.5        0.0   0.0    0.0    0.0
+
+    """
+  source = at_two_frames_a_second(bend_scene(120, rest))
+  with_tool(() => expect_tables_after_cutting(source, 12, tables))
+}
+
+test "the 38 trees around a bend leave a warning of under 2 seconds" {
+  described = scene.parse(bend_scene(40, behind_the_outer_row))
+  built = World(described)
+  expect built.trees.size == 38
+  found = survey.run(described, built)[0]
+  expect found.outbound.warning.frames() < 20 and found.inbound.warning.frames() < 20
+}
