@@ -275,6 +275,46 @@ test "every tree of every row is drawn on the land, at its own height and of its
   expect World(described).trees.size == described.trees.sum(row => obstacles.trunks_of(row).size)
 }
 
+// Walks the row's own line in steps of 5 mm of road, and adds up how far that is on the map.
+fn walked(route: Road, row: Trees, from: F64, to: F64) -> F64 {
+  var meters = 0.0, at = from
+  while at < to {
+    next = min(at + 0.005, to)
+    meters += (route.spot(next).beside(row.offset) - route.spot(at).beside(row.offset)).xy()
+      .length()
+    at = next
+  }
+
+  meters
+}
+
+test "a row's trees are as far apart as described, however the road bends" (seed: FewScenes) {
+  var rng = random.new(u64(seed))
+  plan = samples.wild_plan(edit rng)
+  rows = List.filled_by(4, _ => {
+    at = plan.length() * rng.float()
+    Trees {
+      at,
+      offset: between(edit rng, -60, 60),
+      until: if rng.chance(0.3) { plan.length() } else { between(edit rng, at, plan.length()) },
+      spacing: between(edit rng, 1, 20),
+    }
+  })
+
+  built = World(Scene { ..scene_of(plan, 0), trees: rows })
+  for entry, row in rows {
+    places = built.trees.filter(tree => tree.entry == entry).map(tree => tree.at)
+    expect places[0] == row.at
+    for index in 1..places.size {
+      expect walked(built.route, row, places[index - 1], places[index]).is_near(row.spacing, 0.05)
+    }
+
+    // None is beyond the row's end, and there's no room for another.
+    (last, end) = (places[places.size - 1], row.until else row.at)
+    expect last <= end and walked(built.route, row, last, end) < row.spacing
+  }
+}
+
 test "the lobster stands over the land at its site, with its claws across the road there" (
   seed: FewScenes,
 ) {
