@@ -1,10 +1,9 @@
 # Notes
 
 ## Open questions about the spec
-- What if a driver would pass through the lobster or its post at one of the `--heights`? The ticket
-  asks for a figure at every height, but rule 8 allows none there. For now the whole run is refused,
-  as it would be if that were the scene's own height, and the message names the site and the height.
-  The other way would be a mark in that one cell, but the ticket's figures have no remarks.
+- What should a row do inside a bend, if its offset is more than the bend's radius? Its line then
+  runs backward for the length of the bend, and may cross itself. For now the trees keep their
+  spacing along that line, so two that are on different parts of it can be closer than `spacing`.
 
 ## Rules that must always hold
 1. Nearer hills and objects always hide farther ones.
@@ -27,6 +26,7 @@
 13. With `--heights`, the column for the scene's own height is the first table's Warning column.
 14. A figure in that table doesn't depend on which other heights are listed.
 15. The ranking, the plans and the frames are always those of the scene's own height.
+16. A row's trees are `spacing` apart along the row's own line, however the road bends.
 
 ## Other rules
 - A site's better direction decides its rank, and its other direction only breaks a tie. So a site

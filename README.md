@@ -12,7 +12,7 @@ every frame. It ranks the sites by their longest unbroken sighting before the tu
        2  On a post         12.8 s    12.8 s   10.4 s
        3  Behind the barn   12.7 s     0.0 s   12.7 s
        4  By the stand      12.1 s    12.1 s   11.4 s
-       5  Cousin's knoll    12.1 s    12.1 s    9.4 s
+       5  Cousin's knoll    12.1 s    12.1 s    9.5 s
 
 A second table says when each sighting appears and vanishes, and whether it lasts long enough to
 notice. The folder gets both tables as warnings.txt, and PPM frames of the best site: one for each
@@ -52,7 +52,7 @@ plan carried out.
 
     Site             Direction  Seen  Off view  Too small  Land  Barns  Trees
     On a post        outbound   17.7       0.2        9.7   6.2    0.7    0.0
-    On a post        inbound    11.8       2.2        2.9  11.1    0.0    2.4
+    On a post        inbound    11.9       2.2        2.9  11.1    0.0    2.3
     …
 
 | Column | The lobster |
@@ -110,6 +110,10 @@ and its `offset` is its distance right of the center line, or left if it's negat
 | each of `trees`, if any | `at`, `offset` | `height` 12, `kind` "pine" (or "maple"), `keep` false, and for a row, `until` and `spacing` 8 |
 | each of `barns`, if any | `at`, `offset` | `length` 18, `width` 10, `height` 9 |
 | `view`, if given | | `width` 640 and `height` 360 in pixels, `field_of_view` 60, `eye_height` 1.2, `frames_per_second` 10 |
+
+A row's `spacing` is from trunk to trunk, measured on the map along the row's own line. Its first
+tree is at `at`, and none is beyond `until`. So it has more trees on the outside of a bend than on
+the inside, and `--cut` counts them so.
 
 Nothing may be in the way, so a scene is refused in two more cases:
 - On the map, a site's foot, the middle of any tree's trunk or any part of a barn's floor is no more

@@ -67,7 +67,7 @@ pub fn check_road(described: Scene) {
         place_on_road(map, barn.at, barn.offset, barn.length, barn.width) is none
       }
       and every trees in described.trees {
-        every at in world.places_of(trees) { place_on_road(map, at, trees.offset) is none }
+        every at in world.places_of(trees, map) { place_on_road(map, at, trees.offset) is none }
       })
 
   route = Road(described.road)
@@ -84,7 +84,7 @@ pub fn check_road(described: Scene) {
   }
 
   for index, trees in described.trees {
-    for at in world.places_of(trees) {
+    for at in world.places_of(trees, route) {
       if place_on_road(route, at, trees.offset) is some(place) {
         fail refusal("trees[{index}]", "on the road", place)
       }

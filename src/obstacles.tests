@@ -7,7 +7,7 @@ import ./mesh { Point, Triangle }
 import ./models { Stance }
 import ./road { Road }
 import ./samples { between, depth_along, scene_of, stretch }
-import ./scene { Barn, Hill, Scene, Site, Trees, View }
+import ./scene { Barn, Hill, RoadPlan, Scene, Site, Trees, View }
 
 // What a model says of one entry in a scene. `near` has the places where it's 10 cm away or less.
 pub data Verdict { entry: Text, is_in_the_way: Bool, near: List<F64> }
@@ -19,14 +19,49 @@ fn places_along(route: Road) -> List<F64> {
   List.filled_by(gaps + 1, index => route.length * F64(index) / F64(gaps))
 }
 
-// The place of each tree in a row.
-pub fn trunks_of(row: Trees) -> List<F64> {
+// The length of the row's own line, from its first tree as far as `at`. Beside a bend, it's an arc
+// about the bend's center.
+fn length_of(row: Trees, at: F64, plan: RoadPlan) -> F64 {
+  var meters = 0.0, from = 0.0
+  for part in plan.stretches {
+    covered = (at - from).clamp(0, part.length) - (row.at - from).clamp(0, part.length)
+    radius = part.length / part.turn.to_radians()
+    meters += if part.turn == 0 {
+      covered
+    } else {
+      (covered / radius * (radius - row.offset)).abs()
+    }
+
+    from += part.length
+  }
+
+  meters
+}
+
+// The place of each tree in a row, found by halving.
+pub fn trunks_of(row: Trees, plan: RoadPlan) -> List<F64> {
   var places: List<F64> = [row.at]
-  while places[places.size - 1] + row.spacing <= (row.until else row.at) {
-    places.push(places[places.size - 1] + row.spacing)
+  end = row.until else row.at
+  while F64(places.size) * row.spacing <= length_of(row, end, plan) {
+    var short = row.at, far = end
+    for _ in 0..50 {
+      middle = (short + far) / 2
+      if length_of(row, middle, plan) < F64(places.size) * row.spacing {
+        short = middle
+      } else {
+        far = middle
+      }
+    }
+
+    places.push(far)
   }
 
   places
+}
+
+// Where a thing stands if it has this offset. One that isn't a row stands at `at`.
+fn places_at(offset: F64, at: F64, row: Trees?, plan: RoadPlan) -> List<F64> {
+  if row is some(trees) { trunks_of(Trees { ..trees, offset }, plan) } else { [at] }
 }
 
 // A road of any width that comes back on itself, above or below, with a view that's quick to draw.
@@ -92,7 +127,7 @@ pub fn either_side_of_the_edge(edit rng: random.Rng, kind: Kind) -> List<(Scene,
     at = route.length * rng.float()
     row = Trees { at, offset: 0, height: 1, until: min(at + 40, route.length), spacing: 13 }
     (length, width) = (between(edit rng, 1, 60), between(edit rng, 1, 30))
-    places: List<F64> = if kind is :trees { trunks_of(row) } else { [at] }
+    tried_row = if kind is :trees { row } else { none }
     floor = if kind is :barns { (length, width) } else { (0.0, 0.0) }
     entry = "{kind.name}[1]"
 
@@ -100,6 +135,7 @@ pub fn either_side_of_the_edge(edit rng: random.Rng, kind: Kind) -> List<(Scene,
     start = route.width / 2 + floor.1 / 2 + 0.5
     (one, other) = (side * start, side * (start + between(edit rng, 0, 40)))
     offsets = either_side(one, other, offset => {
+      places = places_at(offset, at, tried_row, bare.road)
       on_the_map(route, entry, places, offset, floor).is_in_the_way
     }) else continue
 
@@ -111,6 +147,7 @@ pub fn either_side_of_the_edge(edit rng: random.Rng, kind: Kind) -> List<(Scene,
         :barns => described.barns = [Barn { at, offset: 1000 }, Barn { at, offset, length, width }]
       }
 
+      places = places_at(offset, at, tried_row, bare.road)
       (described, on_the_map(route, entry, places, offset, floor))
     })
   }
@@ -195,19 +232,23 @@ pub fn either_side_of_an_eye(edit rng: random.Rng, kind: Reacher) -> List<(Scene
     }
 
     is_a_row = kind is :pine | :maple
-    places: List<F64> = if is_a_row { trunks_of(row) } else { [at] }
+    tried_row = if is_a_row { row } else { none }
     entry = if is_a_row { "trees[1]" } else { "sites[1]" }
 
     start = route.width / 2 + 0.4
     offsets = either_side(side * start, side * (start + 15), offset => {
+      places = places_at(offset, at, tried_row, bare.road)
       things_at(route, land, places, offset, kind, height, lift).any(thing => {
         not places_where(eyes, thing, eye => is_inside(eye, thing)).is_empty()
       })
     }) else continue
 
-    if offsets.any(offset => not on_the_map(route, entry, places, offset, (0, 0)).near.is_empty()) {
-      continue
-    }
+    is_by_the_road = offsets.any(offset => {
+      places = places_at(offset, at, tried_row, bare.road)
+      not on_the_map(route, entry, places, offset, (0, 0)).near.is_empty()
+    })
+
+    if is_by_the_road { continue }
 
     return offsets.map(offset => {
       var described = bare, verdict = Verdict { entry, is_in_the_way: false, near: [] }
@@ -217,6 +258,7 @@ pub fn either_side_of_an_eye(edit rng: random.Rng, kind: Reacher) -> List<(Scene
         described.sites.push(Site { name: "Tried", at, offset, lift })
       }
 
+      places = places_at(offset, at, tried_row, bare.road)
       for thing in things_at(route, land, places, offset, kind, height, lift) {
         inside = places_where(eyes, thing, eye => is_inside(eye, thing))
         if not inside.is_empty() { verdict.is_in_the_way = true }

@@ -51,7 +51,7 @@ spec fn Plan.has_true_steps(self, budget: Int, described: Scene, built: World) -
 
 // Whether the plan is all that the owner is promised.
 spec fn Plan.is_sound(self, budget: Int, described: Scene, built: World) -> Bool {
-  woods.are_groves_of(@groves, described.trees)
+  woods.are_groves_of(@groves, described.trees, built.route)
     and @finding.is_measured_in(built.without(@entries()), described)
     and causes.explains(@outbound_causes, @finding.outbound)
     and causes.explains(@inbound_causes, @finding.inbound)
@@ -66,7 +66,8 @@ fn plan_for(
   cuttable: Woods,
   stripped: Stripped,
 ) -> Plan {
-  proved require cuttable.are_in(built) and woods.are_groves_of(cuttable.groves, described.trees)
+  proved require cuttable.are_in(built)
+    and woods.are_groves_of(cuttable.groves, described.trees, built.route)
   claim identical(result.finding.site, site) and result.is_sound(budget, described, built)
 
   steps = search.steps(cuttable.groves, budget, cuttable.outlook(site, described))

@@ -9,7 +9,7 @@ fn found_by_hand(site: Site, entries: [Size], described: Scene) -> Finding {
 }
 
 fn trees_of(entries: [Size], described: Scene) -> Int {
-  entries.sum(entry => obstacles.trunks_of(described.trees[entry]).size)
+  entries.sum(entry => obstacles.trunks_of(described.trees[entry], described.road).size)
 }
 
 // Every set of entries that has no kept one.

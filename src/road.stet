@@ -67,3 +67,30 @@ pub fn Road.spots(self, step: F64) -> List<Spot> {
   gaps = (@length / step).ceil().to_int() else panic("a road's length is finite")
   List.filled_by(gaps + 1, index => @spot(@length * F64(index) / F64(gaps)))
 }
+
+// How far the line that's `offset` to the right runs for each meter of road. It shrinks to nothing
+// at a bend's center, and beyond that it runs backward.
+fn Piece.pace(self, offset: F64) -> F64 {
+  (1 - offset * @stretch.turn.to_radians() / @stretch.length).abs()
+}
+
+// The places from `first` up to `limit` that are `spacing` apart on the map, as measured along the
+// line that's `offset` to the right.
+pub fn Road.places_beside(self, offset: F64, first: F64, limit: F64, spacing: F64) -> List<F64> {
+  var places: List<F64> = [first], passed = 0.0
+  for piece in @pieces {
+    (start, end) = (max(piece.at, first), min(piece.at + piece.stretch.length, limit))
+    if start >= end { continue }
+    pace = piece.pace(offset)
+    reached = passed + (end - start) * pace
+
+    // The small allowance keeps rounding from costing the last place.
+    while F64(places.size) <= reached / spacing + 1e-6 {
+      places.push(min(start + (spacing * F64(places.size) - passed) / pace, end))
+    }
+
+    passed = reached
+  }
+
+  places
+}

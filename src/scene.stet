@@ -60,7 +60,8 @@ pub data Hill { at: F64, offset: Offset, height: Extent, radius: HillRadius }
 
 pub type TreeKind = pine | maple
 
-// With `until`, it's a row of trees that follows the road. With `keep`, it's never cut.
+// With `until`, it's a row of trees that follows the road, and `spacing` is measured along the row
+// itself. With `keep`, it's never cut.
 pub data Trees {
   at: F64,
   offset: Offset,

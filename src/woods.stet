@@ -7,6 +7,7 @@ import ./drive { Direction, Drive }
 import ./mesh { Cluster }
 import ./patches { Patch }
 import ./ranking { Score }
+import ./road { Road }
 import ./scene { InvalidScene, Scene, Site, Trees }
 import ./sightings
 import ./survey { Finding, Trip }
@@ -17,11 +18,11 @@ pub data Grove { entry: Size, trees: Size }
 pub type Groves = List<Grove> where it.size <= max_groves
 
 // Whether the groves are just the entries that aren't kept, in order, each with all of its trees.
-pub spec fn are_groves_of(groves: [Grove], rows: [Trees]) -> Bool {
+pub spec fn are_groves_of(groves: [Grove], rows: [Trees], route: Road) -> Bool {
   (every grove in groves {
     grove.entry < rows.size
       and not rows[grove.entry].keep
-      and grove.trees == world.places_of(rows[grove.entry]).size
+      and grove.trees == world.places_of(rows[grove.entry], route).size
   })
     and (every later in 0..groves.size, earlier in 0..later {
       groves[earlier].entry < groves[later].entry
@@ -67,7 +68,7 @@ pub spec fn Woods.are_in(self, built: World) -> Bool {
 pub fn Woods.new(described: Scene, built: World) -> Woods {
   claim fails == (described.trees.count(row => not row.keep) > max_groves)
   claim if succeeds {
-    are_groves_of(result.groves, described.trees) and result.are_in(built)
+    are_groves_of(result.groves, described.trees, built.route) and result.are_in(built)
   }
 
   var groves = List<Grove>()
@@ -75,7 +76,7 @@ pub fn Woods.new(described: Scene, built: World) -> Woods {
     invariant groves.size == described.trees[..entry].count(earlier => not earlier.keep)
 
     if not row.keep {
-      groves.push(Grove { entry, trees: world.places_of(row).size })
+      groves.push(Grove { entry, trees: world.places_of(row, built.route).size })
     }
   }
 

@@ -44,10 +44,8 @@ fn stance_at(route: Road, land: Ground, at: F64, offset: F64) -> Stance {
   Stance { foot: land.under(spot.beside(offset)), ahead: spot.ahead }
 }
 
-pub fn places_of(trees: Trees) -> List<F64> {
-  length = (trees.until else trees.at) - trees.at
-  gaps = (length / trees.spacing + 1e-6).floor().to_int() else panic("a row is along the road")
-  List.filled_by(gaps + 1, index => trees.at + trees.spacing * F64(index))
+pub fn places_of(trees: Trees, route: Road) -> List<F64> {
+  route.places_beside(trees.offset, trees.at, trees.until else trees.at, trees.spacing)
 }
 
 // Whether all of the clusters are in the scenery.
@@ -85,7 +83,10 @@ pub fn World.new(described: Scene) -> World {
   }
 
   // So is every tree of every row, and each is listed.
-  claim every entry, row in described.trees { lists(result.trees, entry, places_of(row)) }
+  claim every entry, row in described.trees {
+    lists(result.trees, entry, places_of(row, result.route))
+  }
+
   claim every tree in result.trees {
     is_drawn(tree, described.trees, result.route, result.land, result.scenery)
   }
@@ -103,9 +104,12 @@ pub fn World.new(described: Scene) -> World {
   trees_start = scenery.size
   var trees = List<Tree>()
   for entry, row in described.trees {
-    places = places_of(row)
+    places = places_of(row, route)
     for index, at in places {
-      invariant every done in 0..entry { lists(trees, done, places_of(described.trees[done])) }
+      invariant every done in 0..entry {
+        lists(trees, done, places_of(described.trees[done], route))
+      }
+
       invariant lists(trees, entry, places[..index])
       invariant every tree in trees { is_drawn(tree, described.trees, route, land, scenery) }
 

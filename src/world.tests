@@ -1,3 +1,4 @@
+import math
 import random
 import vectors { vec2, vec3 }
 import ./drive { Direction, Drive }
@@ -50,8 +51,23 @@ test "a crest hides the lobster until the driver comes over it, unless it's on a
 }
 
 test "a row has a tree at each end" {
-  expect places_of(Trees { at: 10, offset: 9, until: 30.0, spacing: 10 }) == [10.0, 20.0, 30.0]
-  expect places_of(Trees { at: 10, offset: 9 }) == [10.0]
+  route = Road(open_road().road)
+  expect places_of(Trees { at: 10, offset: 9, until: 30.0, spacing: 10 }, route)
+    == [10.0, 20.0, 30.0]
+  expect places_of(Trees { at: 10, offset: 9 }, route) == [10.0]
+  expect places_of(Trees { at: 0, offset: 9, until: 0.3, spacing: 0.1 }, route)
+    == [0.0, 0.1, 0.2, 0.3]
+}
+
+test "a row through the very center of a bend turns the corner there" {
+  route = Road(plan_of([stretch(20), stretch(20 * math.pi, turn: 90), stretch(20)]))
+  row = Trees { at: 0, offset: 40, until: route.length, spacing: each(8, 10) }
+  trunks = places_of(row, route).map(at => route.spot(at).beside(row.offset))
+  expect F64(trunks.size - 1) * row.spacing == 40
+  for index, trunk in trunks {
+    along = F64(index) * row.spacing
+    expect (trunk - vec3(min(along, 20), -20 - max(along, 20), 0)).length() < 1e-6
+  }
 }
 
 fn wild_scene(edit rng: random.Rng) -> Scene {
@@ -265,14 +281,15 @@ test "every tree of every row is drawn on the land, at its own height and of its
   for row in described.trees {
     // This is a crown's radius where it's widest, and how high up that is.
     (radius, level) = if row.kind is :pine { (0.25, 0.1) } else { (0.35, 0.24 + 0.76 * 0.38) }
-    for at in obstacles.trunks_of(row) {
+    for at in obstacles.trunks_of(row, described.road) {
       corners = seen_from(expected_stance(described, land, at, row.offset), added)
       expect has_corner(corners, 0, 0, row.height)
       expect has_corner(corners, radius * row.height, 0, level * row.height)
     }
   }
 
-  expect World(described).trees.size == described.trees.sum(row => obstacles.trunks_of(row).size)
+  expect World(described).trees.size
+    == described.trees.sum(row => obstacles.trunks_of(row, described.road).size)
 }
 
 // Walks the row's own line in steps of 5 mm of road, and adds up how far that is on the map.
