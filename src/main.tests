@@ -1219,3 +1219,119 @@ test "the 38 trees around a bend leave a warning of under 2 seconds" {
   found = survey.run(described, built)[0]
   expect found.outbound.warning.frames() < 20 and found.inbound.warning.frames() < 20
 }
+
+// The road climbs 53 m, and comes back 40 m to the right of where it went out.
+const switchback = """
+  [
+    \{"length": 300, "rise": 24},
+    \{"length": 63, "turn": 180, "rise": 5},
+    \{"length": 300, "rise": 24}
+  ]
+  """
+
+// An 8 m lobster, with a frame every 10 m.
+fn climbing_scene(stretches: Str, turnoff: Int, required_pixels: Int, rest: Str) -> Text {
+  scene_text(stretches, turnoff, required_pixels, `"view": {"frames_per_second": 1}, ` + rest)
+    .replace(`"speed": 70`, `"speed": 36`)
+    .replace(`"height": 10`, `"height": 8`)
+}
+
+test "sites on both sides of a switchback's upper leg are seen from it" with scenarios {
+  rest = """
+    "sites": [
+      \{"name": "Uphill", "at": 643, "offset": -10}, \{"name": "Downhill", "at": 643, "offset": 6}
+    ]
+    """
+  tables = """
+    Longest unbroken sighting of at least 800 pixels before the turnoff
+
+    Rank  Site      Warning  Outbound  Inbound
+       1  Downhill    7.0 s     7.0 s    1.0 s
+       2  Uphill      6.0 s     6.0 s    1.0 s
+
+    Every sighting, in seconds before the turnoff
+
+    Site      Direction  Appears  Vanishes  Lasts
+    Downhill  outbound       7.0       0.0    7.0  noticed, longest
+    Downhill  inbound        2.0       1.0    1.0  too brief, longest, in view from the start
+    Uphill    outbound       7.0       1.0    6.0  noticed, longest
+    Uphill    inbound        2.0       1.0    1.0  too brief, longest, in view from the start
+
+    """
+  with_tool(() => expect_tables(climbing_scene(switchback, 643, 800, rest), tables))
+}
+
+test "sites and a barn stand beside the upper leg of a switchback that goes down" with scenarios {
+  stretches = switchback.replace(`"rise": `, `"rise": -`).replace("180", "-180")
+  rest = """
+    "sites": [
+      \{"name": "Open", "at": 100, "offset": -6}, \{"name": "Barn", "at": 100, "offset": 14}
+    ],
+    "barns": [\{"at": 115, "offset": 13, "length": 10, "width": 14, "height": 12}]
+    """
+  tables = """
+    Longest unbroken sighting of at least 800 pixels before the turnoff
+
+    Rank  Site  Warning  Outbound  Inbound
+       1  Open    7.0 s     6.0 s    7.0 s
+       2  Barn    6.0 s     6.0 s    0.0 s
+
+    Every sighting, in seconds before the turnoff
+
+    Site  Direction  Appears  Vanishes  Lasts
+    Open  outbound       7.0       1.0    6.0  noticed, longest
+    Open  inbound        7.0       0.0    7.0  noticed, longest
+    Barn  outbound       7.0       1.0    6.0  noticed, longest
+    Barn  inbound          -         -      -  never seen
+
+    """
+  with_tool(() => expect_tables(climbing_scene(stretches, 100, 800, rest), tables))
+}
+
+test "no ridge hides a site beyond a switchback's lower leg" with scenarios {
+  rest = `"sites": [{"name": "Field", "at": 20, "offset": -45}]`
+  tables = """
+    Longest unbroken sighting of at least 225 pixels before the turnoff
+
+    Rank  Site   Warning  Outbound  Inbound
+       1  Field    7.0 s     0.0 s    7.0 s
+
+    Every sighting, in seconds before the turnoff
+
+    Site   Direction  Appears  Vanishes  Lasts
+    Field  outbound         -         -      -  never seen
+    Field  inbound       14.0       7.0    7.0  noticed, longest
+
+    """
+  with_tool(() => expect_tables(climbing_scene(switchback, 20, 225, rest), tables))
+}
+
+test "a site is seen from under a bridge" with scenarios {
+  stretches = `[{"length": 300}, {"length": 235.6, "turn": 270, "rise": 12}, {"length": 100}]`
+  rest = `"sites": [{"name": "Stand", "at": 280, "offset": 5}]`
+  tables = """
+    Longest unbroken sighting of at least 350 pixels before the turnoff
+
+    Rank  Site   Warning  Outbound  Inbound
+       1  Stand   11.0 s    11.0 s    5.0 s
+
+    Every sighting, in seconds before the turnoff
+
+    Site   Direction  Appears  Vanishes  Lasts
+    Stand  outbound      11.0       0.0   11.0  noticed, longest
+    Stand  inbound        5.0       0.0    5.0  noticed, longest
+
+    """
+  with_tool(() => expect_tables(climbing_scene(stretches, 280, 350, rest), tables))
+}
+
+test "the sites on the owner's switchback get about as long as they're in plain view" {
+  (at, offset, seconds) = each((643, -10, 25.0), (643, 10, 25.0), (20, -45, 20.0))
+  rest = "\"sites\": [\{\"name\": \"Stand\", \"at\": {at}, \"offset\": {offset}}]"
+  var described = scene.parse(climbing_scene(switchback, at, 40, rest))
+  described.road.speed = 40
+  described.view.frames_per_second = 10
+  found = survey.run(described, World(described))[0]
+  frames = max(found.outbound.warning.frames(), found.inbound.warning.frames())
+  expect (F64(frames) / 10).is_near(seconds, 1)
+}
