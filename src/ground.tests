@@ -1,6 +1,7 @@
 import random
 import vectors { vec3 }
-import ./samples { plan_of, stretch }
+import ./samples { between, plan_of, stretch }
+import ./scene { RoadPlan, Stretch }
 
 fn Ground.height_at(self, x: F64, y: F64) -> F64 { @under(vec3(x, y, 0)).z + roadbed_depth }
 
@@ -23,7 +24,7 @@ test "the ground never buries the driver, even where the road crosses itself" (s
   route = Road(samples.wild_plan(edit rng))
   land = Ground(route, [Hill { at: route.length / 2, offset: 0, height: 50, radius: 60 }])
   for _ in 0..10 {
-    lane = route.spot(route.length * rng.float()).beside(samples.between(edit rng, -1.75, 1.75))
+    lane = route.spot(route.length * rng.float()).beside(between(edit rng, -1.75, 1.75))
     expect land.under(lane).z < lane.z + 0.5  // This is the lowest eye that a scene allows.
   }
 }
@@ -74,7 +75,7 @@ type FewRoads = Int where 0 <= it < 30
 
 test "the land beside a steady slope is that slope, and is level beyond its ends" (seed: FewRoads) {
   var rng = random.new(u64(seed))
-  (length, grade) = (samples.between(edit rng, 10, 600), samples.between(edit rng, -0.3, 0.3))
+  (length, grade) = (between(edit rng, 10, 600), between(edit rng, -0.3, 0.3))
   land = Ground(Road(plan_of([stretch(length, rise: grade * length)])), [])
   for corner in land.corners() {
     expect (corner.z + roadbed_depth).is_near(grade * corner.x.clamp(0, length), 1e-6)
@@ -95,9 +96,9 @@ test "a hill loses no more height than the road goes through" (seed: u16) {
   route = Road(samples.wild_plan(edit rng))
   hills = List.filled_by(2, _ => Hill {
     at: route.length * rng.float(),
-    offset: samples.between(edit rng, -100, 100),
-    height: samples.between(edit rng, 1, 100),
-    radius: samples.between(edit rng, 5, 60),
+    offset: between(edit rng, -100, 100),
+    height: between(edit rng, 1, 100),
+    radius: between(edit rng, 5, 60),
   })
 
   (bare, land) = (Ground(route, []), Ground(route, hills))
@@ -122,11 +123,95 @@ test "even the steepest hill beside the road never buries the driver" (seed: u16
   var rng = random.new(u64(seed))
   route = Road(samples.wild_plan(edit rng))
   at = route.length * rng.float()
-  (offset, radius) = (samples.between(edit rng, -30, 30), samples.between(edit rng, 5, 30))
+  (offset, radius) = (between(edit rng, -30, 30), between(edit rng, 5, 30))
   land = Ground(route, [Hill { at, offset, height: 500, radius }])
   for _ in 0..10 {
-    near = (at + samples.between(edit rng, -radius, radius)).clamp(0, route.length)
-    lane = route.spot(near).beside(samples.between(edit rng, -1.75, 1.75))
+    near = (at + between(edit rng, -radius, radius)).clamp(0, route.length)
+    lane = route.spot(near).beside(between(edit rng, -1.75, 1.75))
     expect land.under(lane).z < lane.z + 0.5
+  }
+}
+
+// Straight legs of 160 m on one grade, with hairpins between them that turn right and left in turn.
+// The hairpins' own verges leave at least 10 m between them.
+fn zigzag(edit rng: random.Rng, legs: Int, turn: F64) -> RoadPlan {
+  (width, grade) = (between(edit rng, 3, 20), between(edit rng, -0.3, 0.3))
+  var stretches: List<Stretch> = [stretch(160, rise: 160 * grade)]
+  for leg in 1..legs {
+    length = (max(width / 2 + 9, 15) + between(edit rng, 0.1, 15)) * turn.to_radians()
+    stretches.push(stretch(length, if leg % 2 == 1 { turn } else { -turn }, length * grade))
+    stretches.push(stretches[0])
+  }
+
+  RoadPlan { ..plan_of(stretches), width }
+}
+
+// How far the spot's verges are from those of the nearest part of the road that's lower. Going to
+// another part by road takes at least half as long again as going straight there.
+fn room_above(route: Road, at: F64) -> F64 {
+  here = route.spot(at).position
+  var room = F64.infinity(), other_at = 0.0
+  while other_at < route.length + 0.5 {
+    there = route.spot(min(other_at, route.length)).position
+    across = (there - here).xy().length()
+    if there.z < here.z and (other_at - at).abs() > 1.5 * across {
+      room = min(room, across - route.width - 8)
+    }
+
+    other_at += 0.5
+  }
+
+  room
+}
+
+test "except at a bridge, the land meets every part of the road, out to its verges" (
+  seed: FewRoads,
+) {
+  var rng = random.new(u64(seed))
+  turn = if rng.chance(0.3) { 180.0 } else { between(edit rng, 130, 270) }
+  route = Road(zigzag(edit rng, rng.between(2, 4), turn))
+  at = route.length * rng.float()
+  land = Ground(route, [Hill { at, offset: between(edit rng, -40, 40), height: 20, radius: 80 }])
+  for step in 0..=150 {
+    spot = route.spot(route.length * F64(step) / 150)
+    room = room_above(route, route.length * F64(step) / 150)
+    if room < 5 { continue }
+
+    // The triangles round off the last 4 m before a bank, by up to 70 cm.
+    (edge, verge) = (route.width / 2, route.width / 2 + 4)
+    for offset in [-verge, -edge, 0, edge, verge] {
+      point = spot.beside(offset)
+      off_by = (land.height_at(point.x, point.y) - point.z).abs()
+      if offset.abs() <= edge { expect off_by < 0.3 } else if room >= 9 { expect off_by < 1 }
+    }
+  }
+}
+
+test "on the side that's away from another part, the land follows the nearer one" (seed: FewRoads) {
+  var rng = random.new(u64(seed))
+  legs = rng.between(2, 4)
+  route = Road(zigzag(edit rng, legs, 180))
+  land = Ground(route, [])
+  last_side = if legs % 2 == 0 { -1.0 } else { 1.0 }
+  for (at, side) in [(40.0, -1.0), (70.0, -1.0), (route.length - 40, last_side)] {
+    for meters in 0..=80 by 4 {
+      point = route.spot(at).beside(side * F64(meters))
+      expect land.height_at(point.x, point.y).is_near(point.z, 0.5)
+    }
+  }
+}
+
+test "between two parts, the land only goes from one's height to the other's" (seed: FewRoads) {
+  var rng = random.new(u64(seed))
+  route = Road(zigzag(edit rng, rng.between(2, 4), 180))
+  land = Ground(route, [])
+  from = route.spot(between(edit rng, 10, 150)).position
+  to = land.passes(from.xy())[1]
+  var highest = 0.0
+  for step in 0..=40 {
+    point = from.mix(to, F64(step) / 40)
+    climbed = (land.height_at(point.x, point.y) - from.z) * (to.z - from.z).sign()
+    expect highest - 0.1 <= climbed <= (to.z - from.z).abs() + 0.1
+    highest = max(highest, climbed)
   }
 }
