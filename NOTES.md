@@ -27,6 +27,7 @@
 14. A figure in that table doesn't depend on which other heights are listed.
 15. The ranking, the plans and the frames are always those of the scene's own height.
 16. A row's trees are `spacing` apart along the row's own line, however the road bends.
+17. Except at a bridge, the road lies on the land, and never under it.
 
 ## Other rules
 - A site's better direction decides its rank, and its other direction only breaks a tie. So a site
@@ -63,8 +64,9 @@
 - The land follows the road's heights out to both sides, and levels off beyond its ends. Crests and
   dips soften with distance from the road, but a straight, steady slope doesn't.
 - Hills are added on top, where the taller of two wins, and the road is cut through them with a 4 m
-  verge. A hill loses no more height than it has there. Where the road crosses itself, the upper
-  part is a bridge.
+  verge. A hill loses no more height than it has there.
+- Where the road turns back by over 120 degrees, neither part's heights count on the other's far
+  side. Beyond the parts' ends, the land between their heights spreads out and flattens.
 - A barn's length runs along the road at its own `at`.
 - The lobster faces along the road at its site. Its post doesn't count, foliage is solid, and haze
   hides nothing. In the frames, haze stops thickening on the lobster at about 1.4 km.

@@ -134,6 +134,18 @@ entry and a place along the road where it happens:
 The road's height curves smoothly from each stretch to the next. For a long, even grade, give its
 first and last 20 m as stretches of their own.
 
+The land meets every part of the road, on both sides, out to a 4 m verge. Where the road doubles
+back, as on a switchback, the land follows the nearer part. There are two limits:
+- Between two parts, it goes from one's height to the other's, as steeply as it must, and is
+  steepest half way. That shape is a guess, so go and look before you trust a site there, or a view
+  across it.
+- Where two parts cross, or their verges come within 5 m, the lower one keeps the land, and the
+  upper may be a bridge. With the default width, that's 20 m between their center lines. Whatever
+  you put beside a bridge stands on the land below. Until the verges are 9 m apart, the upper part's
+  is narrower on that side.
+
+The land is drawn in triangles about 4 m long, which round off a verge's edge where a bank starts.
+
 Pixels are those of the view, so a view twice as wide needs four times the `required_pixels`. In the
 default view, a 10 m lobster has about 40 pixels at 400 m. So few pixels make a warning uncertain by
 about half a second, so try more `width` and `height` if two sites are that close. On four cores,
@@ -203,7 +215,8 @@ Checked on every run, which stops with a panic if one fails:
 Only tested:
 - Reading the scene and the options.
 - The shapes of the road, the land and the objects, including the lobster's post, and where the
-  trees of a row fall. The land is known to be wrong beside a switchback (see REVIEWS.md).
+  trees of a row fall. The land is measured beside random switchbacks and loops, and the spacing
+  along rows on random bends.
 - Placing the driver's eye, and turning the shapes into a view. Views and whole scenes' counts are
   compared with a ray caster's, and the timing with a driver who's timed meter by meter.
 - Finding whether something's in the way. That's tested on both sides of the limit, against models

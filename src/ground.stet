@@ -21,6 +21,14 @@ const coarsening = 0.2
 const roadbed_depth = 0.15
 const bank_slope = 0.7
 
+// Two spots are on different parts of the road if the drive between them is over this many times as
+// long as the way across. That takes a turn of over 120 degrees.
+const detour = 2.0
+
+// The upper of two parts has the land only where it's nearer by this much. If one ran right above
+// the other, rounding would otherwise choose between them.
+const head_start = 0.5
+
 data Mound { center: MapPoint, height: F64, radius: F64 }
 
 fn Mound.height_at(self, place: MapPoint) -> F64 {
@@ -28,8 +36,25 @@ fn Mound.height_at(self, place: MapPoint) -> F64 {
   if out < 1 { @height * (1 + (pi * out).cos()) / 2 } else { 0 }
 }
 
-// The spots are evenly spaced along the road's `length`.
-pub type Ground { spots: List<Spot>, length: F64, verge: F64, mounds: List<Mound> }
+// The spots are evenly spaced along the road's `length`. Each has a gap, which is how far it is
+// from another part of the road.
+pub type Ground { spots: List<Spot>, gaps: List<F64>, length: F64, verge: F64, mounds: List<Mound> }
+
+// A gap is infinite if the road never doubles back on that spot. It's at least `finest`, even at a
+// crossing, so that the spot that's nearest to a place always has a say in its height.
+fn gaps_of(spots: [Spot], length: F64) -> List<F64> {
+  step = length / F64(spots.size - 1)
+  List.filled_by(spots.size, index => {
+    var nearest = F64.infinity()
+    for other_index, other in spots {
+      squared = (other.position - spots[index].position).xy().length_squared()
+      drive = step * F64(other_index - index)
+      if squared < nearest and detour * detour * squared < drive * drive { nearest = squared }
+    }
+
+    max(nearest.sqrt(), finest)
+  })
+}
 
 pub fn Ground.new(route: Road, hills: [Hill]) -> Ground {
   mounds = hills.map(hill => Mound {
@@ -38,8 +63,10 @@ pub fn Ground.new(route: Road, hills: [Hill]) -> Ground {
     radius: hill.radius,
   })
 
+  spots = route.spots(finest)
   Ground {
-    spots: route.spots(finest),
+    gaps: gaps_of(spots, route.length),
+    spots,
     length: route.length,
     verge: route.width / 2 + finest,
     mounds,
@@ -47,13 +74,21 @@ pub fn Ground.new(route: Road, hills: [Hill]) -> Ground {
 }
 
 // The land's height with no hills, cuttings or banks. It's a mean of the road's heights, in which
-// the nearest count for far more.
-fn Ground.base_height(self, place: MapPoint) -> F64 {
+// the nearest count for far more. `to_road` is the distance to the nearest of all.
+fn Ground.base_height(self, place: MapPoint, to_road: F64) -> F64 {
   var heights = 0.0, indexes = 0.0, aheads = 0.0, weights = 0.0
   for index, spot in @spots {
     away = place - spot.position.xy()
     squared = 1 + away.length_squared()
-    weight = 1 / (squared * squared * squared)
+    var weight = 1 / (squared * squared * squared)
+
+    // A spot that's behind another part of the road is farther than that part by at least its gap.
+    // It fades out over the second half of that, and so has no say on the other part's far side.
+    fades_from = to_road + @gaps[index] / 2
+    if away.length_squared() > fades_from * fades_from {
+      weight *= max(1 - (away.length() - fades_from) / (@gaps[index] / 2), 0)
+    }
+
     heights += weight * spot.position.z
     indexes += weight * F64(index)
     aheads += weight * away.dot(spot.ahead)
@@ -70,7 +105,7 @@ fn Ground.base_height(self, place: MapPoint) -> F64 {
   height + share * (end.position.z - height)
 }
 
-// The road's closest point each time that it comes toward `place` and leaves again.
+// The road's closest point each time that it comes toward `place` and leaves again, nearest first.
 fn Ground.passes(self, place: MapPoint) -> List<Point> {
   var found = List<Point>(), previous = @spots[0].position, was_ahead = 0.0
   for index, spot in @spots {
@@ -84,7 +119,7 @@ fn Ground.passes(self, place: MapPoint) -> List<Point> {
     was_ahead = ahead
   }
 
-  found
+  found.sorted_by(closest => (place - closest.xy()).length_squared())
 }
 
 // How far the road cuts into the mound, on the way from each of its passes to `place`.
@@ -99,17 +134,56 @@ fn Ground.depth_of_cut(self, mound: Mound, passes: [Point], place: MapPoint) -> 
   deepest
 }
 
-// Where two parts of the road disagree, the lower one wins, so that neither is buried.
-fn Ground.corner_at(self, place: MapPoint) -> Point {
-  passes = @passes(place)
+// How far `place` is on the way from the lower pass to the upper, from 0 to 1. The way starts and
+// ends a triangle's width outside their verges, so that a steep one isn't drawn across a verge. If
+// that leaves no room, the lower pass has its width, and the upper may be a bridge.
+fn Ground.share_of_climb(self, lower: Point, upper: Point, place: MapPoint) -> F64 {
+  shelf = @verge + finest
+  run = max((upper - lower).xy().length() - 2 * shelf, 0)
+  from_lower = (place - lower.xy()).length() - shelf
+  from_upper = max((place - upper.xy()).length() - shelf, 0)
+  climbed = (run + from_lower - from_upper - head_start) / 2
+  if climbed <= 0 { 0 } else { min(climbed / run, 1) }
+}
+
+// How far two passes' banks give way to each other, which is not at all if one bank can join their
+// verges. Otherwise it's twice what that bank would fall short by. Once would do, but then the land
+// would drop away at the very edge of a verge, and hide the foot of what stands beside it.
+fn Ground.give_between(self, lower: Point, upper: Point) -> F64 {
+  run = max((upper - lower).xy().length() - 2 * @verge, 0)
+  2 * max(upper.z - lower.z - run * bank_slope, 0)
+}
+
+// The lowest and the highest that the land may be, if a bank is to join it to every pass. A bank
+// holds at its own pass's verge, and gives way on the way to another's.
+fn Ground.limits(self, passes: [Point], place: MapPoint) -> (F64, F64) {
   var floor = -F64.infinity(), ceiling = F64.infinity()
   for closest in passes {
     slack = max((place - closest.xy()).length() - @verge, 0) * bank_slope
-    floor = max(floor, closest.z - slack)
-    ceiling = min(ceiling, closest.z + slack)
+    if closest.z - slack <= floor and closest.z + slack >= ceiling { continue }  // This saves time.
+
+    var down = 0.0, up = 0.0
+    for other in passes {
+      if other.z < closest.z {
+        descended = 1 - @share_of_climb(other, closest, place)
+        down = max(down, descended * @give_between(other, closest))
+      } else {
+        up = max(up, @share_of_climb(closest, other, place) * @give_between(closest, other))
+      }
+    }
+
+    floor = max(floor, closest.z - slack - down)
+    ceiling = min(ceiling, closest.z + slack + up)
   }
 
-  bare = min(max(@base_height(place), floor), ceiling)
+  (floor, ceiling)
+}
+
+// Under a bridge, the lower part's ceiling wins, so that neither part is buried.
+fn Ground.corner_at(self, place: MapPoint) -> Point {
+  passes = @passes(place)
+  (floor, ceiling) = @limits(passes, place)
+  bare = min(max(@base_height(place, (place - passes[0].xy()).length()), floor), ceiling)
   var height = bare
   for mound in @mounds {
     // A hill is cut back to the bank, but loses no more height than it has at the road. So one
