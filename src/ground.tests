@@ -1,5 +1,6 @@
 import random
 import vectors { vec3 }
+import ./pavement
 import ./samples { between, plan_of, stretch }
 import ./scene { RoadPlan, Stretch }
 
@@ -214,4 +215,25 @@ test "between two parts, the land only goes from one's height to the other's" (s
     expect highest - 0.1 <= climbed <= (to.z - from.z).abs() + 0.1
     highest = max(highest, climbed)
   }
+}
+
+// Points all over the asphalt as it's drawn. The gravel shoulders run into the land on purpose.
+fn on_the_asphalt(route: Road) -> List<Point> {
+  pavement.surface(route)
+    .chunks(14)
+    .list()
+    .flat_map(section => copy section[2..12])
+    .flat_map(piece => [
+      piece.a,
+      piece.b,
+      piece.c,
+      piece.a.mix(piece.c, 0.5),
+      piece.b.mix(piece.c, 0.3),
+    ])
+}
+
+test "the foot of the steepest climb isn't under the land" {
+  route = Road(plan_of([stretch(100, rise: 30)]))
+  land = Ground(route, [])
+  for point in on_the_asphalt(route) { expect land.under(point).z < point.z }
 }
