@@ -237,3 +237,13 @@ test "the foot of the steepest climb isn't under the land" {
   land = Ground(route, [])
   for point in on_the_asphalt(route) { expect land.under(point).z < point.z }
 }
+
+test "no part of any road is under the land" (seed: FewRoads) {
+  var rng = random.new(u64(seed))
+  plan = if rng.chance(0.8) { samples.wild_plan(edit rng) } else { zigzag(edit rng, 2, 200) }
+  route = Road(RoadPlan { ..plan, width: between(edit rng, 3, 20) })
+  at = route.length * rng.float()
+  (offset, radius) = (between(edit rng, -30, 30), between(edit rng, 5, 60))
+  land = Ground(route, [Hill { at, offset, height: 50, radius }])
+  for point in on_the_asphalt(route) { expect land.under(point).z < point.z }
+}
