@@ -67,6 +67,8 @@
   verge. A hill loses no more height than it has there.
 - Where the road turns back by over 120 degrees, neither part's heights count on the other's far
   side. Beyond the parts' ends, the land between their heights spreads out and flattens.
+- The land lies 15 cm below the road. At a sharp dip or a steep, tight bend, it's dented just enough
+  to stay below the asphalt. The gravel shoulders run into it.
 - A barn's length runs along the road at its own `at`.
 - The lobster faces along the road at its site. Its post doesn't count, foliage is solid, and haze
   hides nothing. In the frames, haze stops thickening on the lobster at about 1.4 km.

@@ -4,7 +4,8 @@ import math { pi }
 import shading { srgb }
 import vectors { vec2 }
 import ./canvas { Surface }
-import ./mesh { Point, Triangle }
+import ./mesh { Face, Point, Triangle }
+import ./pavement
 import ./road { Road, Spot }
 import ./scene { Hill }
 
@@ -19,6 +20,7 @@ const finest = 4.0
 const coarsening = 0.2
 
 const roadbed_depth = 0.15
+const least_roadbed_depth = 0.01
 const bank_slope = 0.7
 
 // Two spots are on different parts of the road if the drive between them is over this many times as
@@ -37,8 +39,22 @@ fn Mound.height_at(self, place: MapPoint) -> F64 {
 }
 
 // The spots are evenly spaced along the road's `length`. Each has a gap, which is how far it is
-// from another part of the road.
-pub type Ground { spots: List<Spot>, gaps: List<F64>, length: F64, verge: F64, mounds: List<Mound> }
+// from another part of the road. `dents` says how far to lower the few corners whose triangles
+// would otherwise come up through the road, which takes a sharp dip or a steep, tight bend.
+pub type Ground {
+  spots: List<Spot>,
+  gaps: List<F64>,
+  length: F64,
+  verge: F64,
+  mounds: List<Mound>,
+  dents: Map<CornerKey, F64> = Map(),
+}
+
+type CornerKey = (u64, u64)
+
+fn key_of(place: MapPoint) -> CornerKey { (place.x.bits(), place.y.bits()) }
+
+fn Ground.dent_at(self, place: MapPoint) -> F64 { @dents.get(key_of(place)) else 0 }
 
 // A gap is infinite if the road never doubles back on that spot. It's at least `finest`, even at a
 // crossing, so that the spot that's nearest to a place always has a say in its height.
@@ -64,13 +80,20 @@ pub fn Ground.new(route: Road, hills: [Hill]) -> Ground {
   })
 
   spots = route.spots(finest)
-  Ground {
+  undented = Ground {
     gaps: gaps_of(spots, route.length),
     spots,
     length: route.length,
     verge: route.width / 2 + finest,
     mounds,
   }
+
+  var dents = Map<CornerKey, F64>()
+  paving = pavement.paved_part(route).map(piece => Face { corners: [piece.a, piece.b, piece.c] })
+  (one, other) = undented.whole()
+  undented.add_dents(one, mesh.left_of(paving, one.first, one.second), edit dents)
+  undented.add_dents(other, mesh.left_of(paving, other.first, other.second), edit dents)
+  Ground { ..undented, dents }
 }
 
 // The land's height with no hills, cuttings or banks. It's a mean of the road's heights, in which
@@ -193,7 +216,7 @@ fn Ground.corner_at(self, place: MapPoint) -> Point {
     height = max(height, max(min(top, ceiling), lowest))
   }
 
-  Point.of(place, height - roadbed_depth)
+  Point.of(place, height - roadbed_depth - @dent_at(place))
 }
 
 // The longest side that a triangle may have here.
@@ -255,6 +278,30 @@ fn Patch.weights(self, place: MapPoint) -> Point {
   vectors.vec3(b.cross(c), c.cross(a), a.cross(b)) * (1 / (b - a).cross(c - a))
 }
 
+fn Patch.height_at(self, place: MapPoint) -> F64 {
+  @weights(place).dot(vectors.vec3(@apex.z, @first.z, @second.z))
+}
+
+// Lowers each triangle in the patch until it's below the paving, which has to be just what's over
+// the patch. Both are flat, so it's enough to try the paving's corners.
+fn Ground.add_dents(self, patch: Patch, paving: [Face], edit dents: Map<CornerKey, F64>) {
+  if paving.is_empty() { return }
+  if @halves(patch) is some((one, other)) {
+    @add_dents(one, mesh.left_of(paving, one.apex, patch.apex), edit dents)
+    @add_dents(other, mesh.left_of(paving, patch.apex, one.apex), edit dents)
+    return
+  }
+
+  for point in paving.flat_map(piece => piece.corners) {
+    too_high = patch.height_at(point.xy()) + least_roadbed_depth - point.z
+    if too_high <= 0 { continue }
+    for corner in [patch.apex, patch.first, patch.second] {
+      edit dent = dents.get_or_insert(key_of(corner.xy()), 0)
+      dent = max(dent, too_high)
+    }
+  }
+}
+
 fn holder_of(place: MapPoint, pair: (Patch, Patch)) -> Patch {
   weights = pair.0.weights(place)
   if weights.x >= -1e-9 and weights.y >= -1e-9 and weights.z >= -1e-9 { pair.0 } else { pair.1 }
@@ -265,10 +312,7 @@ pub fn Ground.under(self, point: Point) -> Point {
   place = point.xy()
   var patch = holder_of(place, @whole())
   while @halves(patch) is some(pair) { patch = holder_of(place, pair) }
-  Point.of(
-    place,
-    patch.weights(place).dot(vectors.vec3(patch.apex.z, patch.first.z, patch.second.z)),
-  )
+  Point.of(place, patch.height_at(place))
 }
 
 fn grass_at(point: Point) -> Surface {

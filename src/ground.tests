@@ -79,7 +79,13 @@ test "the land beside a steady slope is that slope, and is level beyond its ends
   (length, grade) = (between(edit rng, 10, 600), between(edit rng, -0.3, 0.3))
   land = Ground(Road(plan_of([stretch(length, rise: grade * length)])), [])
   for corner in land.corners() {
-    expect (corner.z + roadbed_depth).is_near(grade * corner.x.clamp(0, length), 1e-6)
+    dent = land.dent_at(corner.xy())
+    expect (corner.z + roadbed_depth + dent).is_near(grade * corner.x.clamp(0, length), 1e-6)
+
+    // Only the foot of a steep slope is dented, and by no more than the crease there needs.
+    from_foot = (corner.xy() - vec2(if grade > 0 { 0.0 } else { length }, 0)).abs()
+    is_at_foot = from_foot.x < 4 and from_foot.y <= land.verge
+    expect dent <= if is_at_foot { max(grade.abs() - 0.14, 0) + 1e-6 } else { 0 }
   }
 }
 
@@ -88,7 +94,9 @@ test "with no hills, the land is never above or below all of the road" (seed: Fe
   land = Ground(Road(samples.wild_plan(edit rng)), [])
   heights = land.spots.map(spot => spot.position.z).sorted_by(height => height)
   for corner in land.corners() {
-    expect heights[0] - 1e-6 <= corner.z + roadbed_depth <= heights[heights.size - 1] + 1e-6
+    dent = land.dent_at(corner.xy())
+    expect heights[0] - 1e-6 <= corner.z + roadbed_depth + dent <= heights[heights.size - 1] + 1e-6
+    expect 0 <= dent < 0.3
   }
 }
 

@@ -30,6 +30,25 @@ pub fn quad(a: Point, b: Point, c: Point, d: Point, surface: Surface) -> List<Tr
   [triangle(a, b, c, surface), triangle(a, c, d, surface)]
 }
 
+// A flat, convex shape.
+pub data Face { corners: List<Point> }
+
+// The parts of the faces that are to the left of a line, as seen from above.
+pub fn left_of(faces: [Face], from: Point, to: Point) -> List<Face> {
+  line = (to - from).xy()
+  faces.filter_map(face => {
+    var corners = List<Point>()
+    for index, corner in face.corners {
+      next = face.corners[(index + 1) % face.corners.size]
+      (here, there) = (line.cross((corner - from).xy()), line.cross((next - from).xy()))
+      if here >= 0 { corners.push(corner) }
+      if here * there < 0 { corners.push(corner.mix(next, here / (here - there))) }
+    }
+
+    if corners.is_empty() { none } else { Face { corners } }
+  })
+}
+
 fn distance_to_edge(point: Point, from: Point, to: Point) -> F64 {
   share = (point - from).dot(to - from) / (to - from).length_squared()
   (point - from.mix(to, share.clamp(0, 1))).length()

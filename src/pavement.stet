@@ -28,7 +28,8 @@ fn cross_section(spot: Spot, width: F64) -> [Point; 8] {
   ]
 }
 
-pub fn surface(route: Road) -> List<Triangle> {
+// The strips of the cross section from `first` up to `end`, all along the road.
+fn strips(route: Road, first: Size, end: Size) -> List<Triangle> {
   claim mesh.is_scenery(result)
 
   sections = route.spots(3).map(spot => cross_section(spot, route.width))
@@ -37,7 +38,8 @@ pub fn surface(route: Road) -> List<Triangle> {
     (near, far) = (sections[index - 1], sections[index])
     center = if index % 3 == 0 { yellow_paint } else { asphalt }
     colors: [Rgb; 7] = [gravel, white_paint, asphalt, center, asphalt, white_paint, gravel]
-    for strip, color in colors {
+    for strip in first..end {
+      color = colors[strip]
       triangles += mesh.quad(near[strip], near[strip + 1], far[strip + 1], far[strip], Surface {
         color,
       })
@@ -46,6 +48,15 @@ pub fn surface(route: Road) -> List<Triangle> {
 
   triangles
 }
+
+pub fn surface(route: Road) -> List<Triangle> {
+  claim mesh.is_scenery(result)
+
+  strips(route, 0, 7)
+}
+
+// The surface without its gravel shoulders, which run into the land.
+pub fn paved_part(route: Road) -> List<Triangle> { strips(route, 1, 6) }
 
 // It lies on the ground, and flares where it meets the road.
 pub fn driveway(route: Road, land: Ground, turnoff: Turnoff) -> List<Triangle> {
