@@ -219,21 +219,26 @@ fn Ground.corner_at(self, place: MapPoint) -> Point {
   Point.of(place, height - roadbed_depth - @dent_at(place))
 }
 
-// The longest side that a triangle may have here.
-fn Ground.grain_at(self, place: MapPoint) -> F64 {
-  var squared = F64.infinity()
-  for spot in @spots {
-    to_spot = (place - spot.position.xy()).length_squared()
-    if to_spot < squared { squared = to_spot }
+// Whether any spot is nearer than `reach`. From one that's farther, it skips as many as it would
+// take to get there.
+fn Ground.has_spot_within(self, reach: F64, place: MapPoint) -> Bool {
+  var index = 0
+  while index < @spots.size {
+    to_go = (place - @spots[index].position.xy()).length() - reach
+    if to_go < 0 { return true }
+    index += 1 + ((to_go / finest).floor().to_int() else panic("the land is finite"))
   }
 
-  var grain = finest + coarsening * max(squared.sqrt() - @verge, 0)
-  for mound in @mounds {
-    outside = max((place - mound.center).length() - mound.radius, 0)
-    grain = min(grain, mound.radius / 8 + coarsening * outside)
-  }
+  false
+}
 
-  grain
+// Whether a triangle's side is longer than it may be here.
+fn Ground.is_too_long(self, side: F64, place: MapPoint) -> Bool {
+  (side > finest and @has_spot_within(@verge + (side - finest) / coarsening, place))
+    or @mounds.any(mound => {
+      outside = max((place - mound.center).length() - mound.radius, 0)
+      side > mound.radius / 8 + coarsening * outside
+    })
 }
 
 // On the map, it's half of a square, with its right angle at `apex`. The corners go
@@ -264,7 +269,7 @@ fn Ground.whole(self) -> (Patch, Patch) {
 // Returns none if the patch is small enough already.
 fn Ground.halves(self, patch: Patch) -> (Patch, Patch)? {
   middle = (patch.first.xy() + patch.second.xy()) * 0.5
-  if (patch.first - patch.second).xy().length() <= @grain_at(middle) { return none }
+  if not @is_too_long((patch.first - patch.second).xy().length(), middle) { return none }
   apex = @corner_at(middle)
   (
     Patch { apex, first: patch.apex, second: patch.first },
