@@ -36,7 +36,7 @@
 - `seconds_to_notice` only labels a sighting. One that's too brief still ranks by its length.
 - A stretch's `rise` is a smooth curve from one joint's grade to the next, so a long climb between
   level stretches is an S, whose top hides things.
-- Close results aren't ties, though the pixel grid can move a warning by half a second or more.
+- Close results aren't ties, though the pixel grid or the frame rate can move a warning by seconds.
 - A long road may be as slow as README.md says, since the time to build the land grows with the
   square of its length. Frames are saved for the whole trip, which is about 80 MB for each kilometer
   at 70 km/h, unless `--every` thins them.

@@ -147,9 +147,41 @@ back, as on a switchback, the land follows the nearer part. There are two limits
 The land is drawn in triangles about 4 m long, which round off a verge's edge where a bank starts.
 
 Pixels are those of the view, so a view twice as wide needs four times the `required_pixels`. In the
-default view, a 10 m lobster has about 40 pixels at 400 m. So few pixels make a warning uncertain by
-about half a second, so try more `width` and `height` if two sites are that close. On four cores,
-the example takes about 2 seconds, and one 50 km stretch over a minute.
+default view, a 10 m lobster has about 40 pixels at 400 m. On four cores, the example takes about 2
+seconds, and one 50 km stretch over a minute.
+
+## Before you spend money
+
+A warning is counted in whole pixels, and only in the frames. **Neither error has a fixed limit,**
+since one frame that's a pixel short breaks a sighting in two, and can halve the warning. The tables
+don't mark a close result, and `--cut` will fell a whole row to gain one frame.
+
+**Pixels.** A count wobbles as the lobster moves across the pixel grid. On a straight, level 1,500 m
+road at 40 km/h, with a 10 m lobster at 1450 that needs 40 pixels, offsets from 8 to 15 get from
+35.3 s to 37.6 s, in no order. That's 6% of the warning with nothing in the way, so it's more
+seconds at a lower speed. A taller lobster can get less for the same reason. In a view four times as
+wide and high, those sites get from 36.9 s to 38.2 s.
+
+**Frames.** Whatever happens between two frames is missed, and at 90 km/h they're 2.5 m apart. So a
+small tree near the road can slip between them. On a straight 600 m road at that speed, with the
+turnoff and the same lobster at 600, offset 80, a 3 m pine at offset 6 leaves 7.9 s if it's at 390,
+but 11.6 s at 391. More pixels don't help, but more `frames_per_second` do: at 30, both get 7.5 s.
+The most is 100, and a break that's shorter than a frame can always be missed.
+
+To check a ranking, a height or a plan:
+1. Copy the scene, give it this view, and multiply `required_pixels` by 16, so that 40 becomes 640.
+
+       "view": {"width": 2560, "height": 1440, "frames_per_second": 30}
+
+   If you had a view of your own, keep its other fields, multiply its `width` and `height` by one
+   number, and multiply `required_pixels` by that number's square.
+2. Run it with the same `--cut` and `--heights`, and another folder. Add `--every 1000`, since these
+   frames are 12 MB each. The example takes about 10 seconds.
+3. Try again with `required_pixels` a tenth higher and a tenth lower, and with any tree that's near
+   the road moved by a meter.
+4. Trust a lead only if it's there in every run. Otherwise call it a tie, and choose by cost. For a
+   plan, compare its row in *Trees to cut* with those above it, and leave the trees standing unless
+   they buy enough every time.
 
 ## What's proved and what's tested
 

@@ -1,5 +1,5 @@
 import ./samples { plan_of, scene_of, stretch }
-import ./scene { Barn, View }
+import ./scene { Barn, Landmark, Trees, View }
 
 // The road crests at 150 m, and the turnoff is 100 m beyond that.
 fn over_the_hill(sites: [Site]) -> List<Finding> {
@@ -49,4 +49,40 @@ test "a steady climb has no crest to hide a site, wherever its description stops
 
   // Level ground gives 13.1 s.
   expect 120 <= run(described, World(described))[0].outbound.warning.frames() <= 132
+}
+
+// The frames of outbound warning for a 10 m lobster at the turnoff, on a straight, level road. It
+// needs 40 pixels of the default view, and this view is `finer` times as wide and high.
+fn frames_of_warning(described: Scene, offset: F64, finer: Int, rate: scene.FrameRate) -> Int {
+  tried = Scene {
+    ..described,
+    landmark: Landmark { height: 10, required_pixels: 40 * finer * finer },
+    sites: [Site { name: "Stand", at: described.turnoff.at, offset }],
+    view: View { width: 640 * finer, height: 360 * finer, frames_per_second: rate },
+  }
+
+  run(tried, World(tried))[0].outbound.warning.frames()
+}
+
+test "the pixel grid moves a warning as README.md says, and a finer view moves it less" {
+  set_time_limit(120s)
+  var described = scene_of(plan_of([stretch(1500)]), 1450)
+  described.road.speed = 40
+  expect [10.0, 14.0].map(offset => frames_of_warning(described, offset, 1, 10)) == [376, 353]
+  expect [8.0, 14.0].map(offset => frames_of_warning(described, offset, 4, 10)) == [382, 369]
+}
+
+test "a tree slips between two frames as README.md says, and more frames catch it" {
+  set_time_limit(120s)
+  (at, finer, rate, frames) = each(
+    (390.0, 1, 10, 79),
+    (391.0, 1, 10, 116),
+    (391.0, 4, 10, 119),
+    (390.0, 1, 30, 225),
+    (391.0, 1, 30, 226),
+  )
+  var described = scene_of(plan_of([stretch(600)]), 600)
+  described.road.speed = 90
+  described.trees = [Trees { at, offset: 6, height: 3 }]
+  expect frames_of_warning(described, 80, finer, rate) == frames
 }
