@@ -141,8 +141,8 @@ back, as on a switchback, the land follows the nearer part. There are two limits
   across it.
 - Where two parts cross, or their verges come within 5 m, the lower one keeps the land, and the
   upper may be a bridge. With the default width, that's 20 m between their center lines. Whatever
-  you put beside a bridge stands on the land below. Until the verges are 9 m apart, the upper part's
-  is narrower on that side.
+  you put beside a bridge stands on the land, which may be far below it. Until the verges are 9 m
+  apart, the upper part's may be narrower on that side.
 
 The land is drawn in triangles about 4 m long, which round off a verge's edge where a bank starts.
 

@@ -166,7 +166,7 @@ fn Ground.share_of_climb(self, lower: Point, upper: Point, place: MapPoint) -> F
   from_lower = (place - lower.xy()).length() - shelf
   from_upper = max((place - upper.xy()).length() - shelf, 0)
   climbed = (run + from_lower - from_upper - head_start) / 2
-  if climbed <= 0 { 0 } else { min(climbed / run, 1) }
+  if climbed <= 0 { 0 } else if climbed >= run { 1 } else { climbed / run }
 }
 
 // How far two passes' banks give way to each other, which is not at all if one bank can join their

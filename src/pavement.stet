@@ -39,9 +39,8 @@ fn strips(route: Road, first: Size, end: Size) -> List<Triangle> {
     center = if index % 3 == 0 { yellow_paint } else { asphalt }
     colors: [Rgb; 7] = [gravel, white_paint, asphalt, center, asphalt, white_paint, gravel]
     for strip in first..end {
-      color = colors[strip]
       triangles += mesh.quad(near[strip], near[strip + 1], far[strip + 1], far[strip], Surface {
-        color,
+        color: colors[strip],
       })
     }
   }
