@@ -1,52 +1,41 @@
 # Notes
 
-## Open questions about the spec
-- What should a row do inside a bend, if its offset is more than the bend's radius? Its line then
-  runs backward for the length of the bend, and may cross itself. For now the trees keep their
-  spacing along that line, so two that are on different parts of it can be closer than `spacing`.
-
 ## Rules that must always hold
-1. Nearer hills and objects always hide farther ones.
+1. Nearer hills and objects always hide farther ones. A pixel counts only where the lobster is
+   nearer than everything else, and not where something is exactly as near.
 2. A frame is a sighting only if it shows at least the required number of the lobster's pixels.
-3. A site's warning is its longest unbroken sighting: one missed frame breaks it.
-4. What a driver sees at or after the turnoff earns nothing.
-5. Every site is ranked once, and never below a site with a shorter warning.
-6. The saved frames are the best site's, and show the very pixels that were counted.
-7. A site's result doesn't depend on which other sites are being considered.
-8. No answer comes from a scene in which something stands in the road, or a driver passes through
+3. A site's warning is its longest unbroken sighting before the turnoff. One missed frame breaks it,
+   and what a driver sees at or after the turnoff earns nothing.
+4. Every site is ranked once, and never below a site with a shorter warning.
+5. The saved frames are the best site's, and show the very pixels that were counted.
+6. A site's result doesn't depend on which other sites are being considered, and nor does its figure
+   for one height on which other heights are listed.
+7. No answer comes from a scene in which something stands in the road, or a driver passes through
    a tree, the lobster or its post. That holds for the lobster at each of the `--heights` too.
-9. Every tree and barn that's described is drawn, on the land, where and how it's described, but
-   for the trees that a site's plan cuts.
-10. Deleting a plan's entries from the scene, and running without `--cut`, gives that site just the
-    sightings that were promised.
-11. A plan never cuts a kept tree or more than N, and no allowed choice beats it, or equals it with
-    fewer trees.
-12. Every frame before the turnoff's is in exactly one column of *Where the seconds before the
+8. Every tree and barn is drawn on the land, where and how it's described, but for the trees that a
+   site's plan cuts. A row's trees are `spacing` apart along its own line, however the road bends.
+9. A plan never cuts a kept tree or more than N, and no allowed choice beats it, or equals it with
+   fewer trees. Deleting its entries from the scene, and running without `--cut`, gives that site
+   just the sightings that were promised.
+10. Every frame before the turnoff's is in exactly one column of *Where the seconds before the
     turnoff go*.
-13. With `--heights`, the column for the scene's own height is the first table's Warning column.
-14. A figure in that table doesn't depend on which other heights are listed.
-15. The ranking, the plans and the frames are always those of the scene's own height.
-16. A row's trees are `spacing` apart along the row's own line, however the road bends.
-17. Except at a bridge, the road lies on the land, and never under it.
+11. The ranking, the plans and the frames are those of the scene's own height, whose column under
+    `--heights` is the first table's Warning column.
+12. Except at a bridge, the road lies on the land, and never under it.
 
 ## Other rules
 - A site's better direction decides its rank, and its other direction only breaks a tie. So a site
   that only one direction sees can beat one that both see.
-- A warning is the length of the longest sighting, and not the time from first glimpse to turnoff.
 - `seconds_to_notice` only labels a sighting. One that's too brief still ranks by its length.
 - A stretch's `rise` is a smooth curve from one joint's grade to the next, so a long climb between
   level stretches is an S, whose top hides things.
-- Close results aren't ties, though the pixel grid or the frame rate can move a warning by seconds.
-- A long road may be as slow as README.md says, since the time to build the land grows with the
-  square of its length. Frames are saved for the whole trip, which is about 80 MB for each kilometer
-  at 70 km/h, unless `--every` thins them.
+- The time to build the land grows with the square of the road's length. Frames are saved for the
+  whole trip, which is about 80 MB for each kilometer at 70 km/h, unless `--every` thins them.
 - A frame stands for the time until the next one, and one frame falls exactly at the turnoff. That
   frame is already too late, so a sighting that runs past the turnoff is listed in two parts.
-- Sites that tie in both directions go by fewer trees cut, and then keep the scene's order. If none
-  is seen in time, the frames are therefore the first site's. Of a trip's equally long sightings,
-  the earlier is its longest.
-- Of two choices of trees that tie, the plan is the one with fewer trees, and then the one with the
-  earliest entry that the other lacks.
+- If no site is seen in time, the frames are the first site's.
+- Of two choices that tie and have as many trees, the plan is the one with the earliest entry that
+  the other lacks.
 - N has no upper limit, and the heading writes it with commas, as it does the pixels. The limit of
   16 entries holds even for `--cut 0`, and counts those that hide nothing or have over N trees.
 - A lobster of another height is built as it would be if the scene gave that height, so its post is
@@ -56,7 +45,6 @@
   as the scene's is, so two heights that differ only beyond that count as one given twice.
 - The view reaches half a pixel beyond the centers of its outer pixels, so a lobster whose middle is
   there isn't "off view". A lobster's own foot is at the top of its post. The driveway is land.
-- A pixel where something else is exactly as near as the lobster doesn't count.
 - Speed changes at once where stretches meet, and drivers don't slow down for the turnoff.
 - The driver looks the way the car points, so the lobster can vanish off the side of the view.
 - Only what's described is there. The stand has to be listed as a barn to hide anything, and a
@@ -70,16 +58,15 @@
 - The land lies 15 cm below the road. At a sharp dip or a steep, tight bend, it's dented just enough
   to stay below the asphalt. The gravel shoulders run into it.
 - A barn's length runs along the road at its own `at`.
-- The lobster faces along the road at its site. Its post doesn't count, foliage is solid, and haze
-  hides nothing. In the frames, haze stops thickening on the lobster at about 1.4 km.
+- The lobster's post doesn't count, foliage is solid, and haze hides nothing. In the frames, haze
+  stops thickening on the lobster at about 1.4 km.
 - A site, tree or barn that's on the road at its own `at` is refused with no place in the message.
   Otherwise the place is the middle of the first part of the road that touches it, and likewise for
   a lane. Anything within 1 cm counts as touching.
 - Unknown fields, repeated site names, and numbers outside the ranges in src/scene.stet are refused.
   So are grades over 30%, bends on a radius under 15 m and offsets over 2 km. Names are the same if
   they differ only in case, in spaces at the ends or in how an accent was typed.
-- A run removes the earlier warnings.txt and frames from its folder, and nothing else. It saves
-  warnings.txt last, so a folder that has one is complete. Runs that share a folder take turns.
+- Runs that share a folder take turns.
 - In a view that's under about 240 pixels wide, the caption leaves out the phrases that don't fit.
 - The timeline has at most 640 steps, and shows one frame for each. On a long road, a brief sighting
   can fall between two steps, though the table still lists it.

@@ -113,7 +113,12 @@ and its `offset` is its distance right of the center line, or left if it's negat
 
 A row's `spacing` is from trunk to trunk, measured on the map along the row's own line. Its first
 tree is at `at`, and none is beyond `until`. So it has more trees on the outside of a bend than on
-the inside, and `--cut` counts them so.
+the inside, and `--cut` counts them so. Inside a bend, at an offset beyond the bend's radius, that
+line runs backward and may cross itself. The row still keeps its spacing along it, so two trees on
+different parts of the line can be closer than `spacing`.
+
+The lobster faces along the road at its site's `at`. So one spot that's described from another `at`
+can get another warning.
 
 Nothing may be in the way, so a scene is refused in two more cases:
 - On the map, a site's foot, the middle of any tree's trunk or any part of a barn's floor is no more
