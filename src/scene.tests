@@ -1,4 +1,5 @@
 import tasks
+import ./samples { plan_of, scene_of, stretch }
 
 const sample = """
   \{
@@ -22,6 +23,60 @@ test "what a scene leaves out takes its default" {
   expect scene.road.length() == 300 and scene.road.drive_on == :right
   expect scene.trees == [Trees { at: 10, offset: -12, kind: :maple, until: 90.0 }]
   expect scene.view.frames_per_second == 10
+}
+
+// Other tests write their scenes with json.encode, so only this one would notice a renamed field.
+test "every field is read by the name that README.md gives it" {
+  source = """
+    \{
+      "road": \{
+        "speed": 50, "width": 9, "drive_on": "left",
+        "stretches": [\{"length": 100, "turn": 20, "rise": 5, "speed": 40, "inbound_speed": 30}]
+      },
+      "turnoff": \{"at": 80, "side": "left"},
+      "landmark": \{"height": 8, "required_pixels": 30, "seconds_to_notice": 3},
+      "sites": [\{"name": "Lawn", "at": 70, "offset": 15, "lift": 2}],
+      "hills": [\{"at": 50, "offset": 60, "height": 9, "radius": 40}],
+      "trees": [
+        \{"at": 10, "offset": -12, "height": 7, "kind": "maple", "until": 90, "spacing": 5},
+        \{"at": 20, "offset": 12, "kind": "pine", "keep": true}
+      ],
+      "barns": [\{"at": 30, "offset": 25, "length": 6, "width": 5, "height": 4}],
+      "view": \{
+        "width": 64, "height": 36, "field_of_view": 90, "eye_height": 2, "frames_per_second": 4
+      }
+    }
+    """
+  expect parse(source) == Scene {
+    road: RoadPlan {
+      speed: 50,
+      width: 9,
+      drive_on: :left,
+      stretches: [Stretch { length: 100, turn: 20, rise: 5, speed: 40.0, inbound_speed: 30.0 }],
+    },
+    turnoff: Turnoff { at: 80, side: :left },
+    landmark: Landmark { height: 8, required_pixels: 30, seconds_to_notice: 3 },
+    sites: [Site { name: "Lawn", at: 70, offset: 15, lift: 2 }],
+    hills: [Hill { at: 50, offset: 60, height: 9, radius: 40 }],
+    trees: [
+      Trees { at: 10, offset: -12, height: 7, kind: :maple, until: 90.0, spacing: 5 },
+      Trees { at: 20, offset: 12, kind: :pine, keep: true },
+    ],
+    barns: [Barn { at: 30, offset: 25, length: 6, width: 5, height: 4 }],
+    view: View { width: 64, height: 36, field_of_view: 90, eye_height: 2, frames_per_second: 4 },
+  }
+}
+
+test "a scene needs no more than a road, a turnoff, a landmark and a site" {
+  source = """
+    \{
+      "road": \{"speed": 72, "stretches": [\{"length": 100}]},
+      "turnoff": \{"at": 80},
+      "landmark": \{"height": 8, "required_pixels": 20},
+      "sites": [\{"name": "Lawn", "at": 80, "offset": 12}]
+    }
+    """
+  expect parse(source) == scene_of(plan_of([stretch(100)]), 80)
 }
 
 test "a number that's out of range is refused, with its place" {
