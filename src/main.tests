@@ -4,7 +4,6 @@ import random
 import server/scenarios {
   CommandResult, read_file, read_file_bytes, run_command, start_command, write_file,
 }
-import ./obstacles { Verdict }
 import ./samples
 
 // The trip takes 5 seconds, with the turnoff 3 seconds from the start. "Shed" is inside a barn.
@@ -37,12 +36,35 @@ const small_tables = """
 
   """
 
-fn with_tool(steps: fn()) {
+pub fn with_tool(steps: fn()) {
   scenarios.run(main, autostart: false, files: [("scene.json", small_scene)], steps)
 }
 
-fn refused(message: Str) -> CommandResult {
+pub fn refused(message: Str) -> CommandResult {
   CommandResult { exit_code: 2, stderr: "over-the-hill: {message}\n" }
+}
+
+pub fn write_scene(path: Str, described: Scene) { write_file(path, json.encode(described)) }
+
+// The run prints these tables, and saves them.
+pub fn expect_tables(described: Scene, tables: Str, options: Str = "") {
+  with_tool(() => {
+    write_scene("right.json", described)
+    expect run_command("right.json out --every 1000 {options}") == CommandResult { stdout: tables }
+    expect read_file("out/warnings.txt") == tables
+  })
+}
+
+// The run is refused, and the results that were in its folder stay.
+pub fn expect_refusal(described: Scene, message: Str, options: Str = "") {
+  with_tool(() => {
+    write_scene("wrong.json", described)
+    write_file("out/warnings.txt", "earlier")
+    write_file("out/outbound-00000.ppm", "earlier")
+    earlier = results_in("out")
+    expect run_command("wrong.json out --every 1000 {options}") == refused(message)
+    expect results_in("out") == earlier
+  })
 }
 
 // The numbers of the frames that are in out/.
@@ -147,7 +169,7 @@ const rivals: List<Text> = [
 fn scene_with(sites: [Text]) -> Text { small_scene.replace("{shed}, {lawn}", sites.join(", ")) }
 
 // Each frame that a trip could have, outbound and then inbound, or none where it isn't saved.
-fn frames_in(folder: Str) -> List<List<u8>?> {
+pub fn frames_in(folder: Str) -> List<List<u8>?> {
   ["outbound", "inbound"].flat_map(direction => List.filled_by(10, frame => {
     read_file_bytes("{folder}/{direction}-{frame.zero_pad(5)}.ppm")
   }))
@@ -177,7 +199,7 @@ test "in any order of sites, the files show the pixels that won" with scenarios 
   })
 }
 
-fn results_in(folder: Str) -> (Text?, List<List<u8>?>) {
+pub fn results_in(folder: Str) -> (Text?, List<List<u8>?>) {
   (read_file("{folder}/warnings.txt"), frames_in(folder))
 }
 
@@ -232,128 +254,6 @@ fn scene_text(stretches: Str, turnoff: Int, required_pixels: Int, rest: Str) -> 
     """
 }
 
-// The scene is refused, and the results that were in its folder stay.
-fn expect_refusal(source: Str, message: Str) {
-  write_file("wrong.json", source)
-  write_file("out/warnings.txt", "earlier")
-  write_file("out/outbound-00000.ppm", "earlier")
-  earlier = results_in("out")
-  expect run_command("wrong.json out --every 1000") == refused(message)
-  expect results_in("out") == earlier
-}
-
-test "a site on the other leg of a hairpin is refused" with scenarios {
-  sites = """
-    "sites": [
-      \{"name": "Stand", "at": 363, "offset": -14}, \{"name": "Field", "at": 100, "offset": 40}
-    ]
-    """
-  with_tool(
-    () => expect_refusal(
-      scene_text(hairpin, 363, 40, sites),
-      `"sites[1].offset": puts it on the road near 363 m`,
-    )
-  )
-}
-
-test "a barn whose corners lie across a bend is refused" with scenarios {
-  bend = `[{"length": 200}, {"length": 60, "turn": 90}, {"length": 300}]`
-  rest = """
-    "sites": [\{"name": "Stand", "at": 500, "offset": -12}],
-    "barns": [\{"at": 230, "offset": 9, "length": 40}]
-    """
-  with_tool(
-    () => expect_refusal(
-      scene_text(bend, 500, 40, rest),
-      `"barns[0].offset": puts it on the road near 214 m`,
-    )
-  )
-}
-
-test "a row whose later trees stand on the other leg is refused" with scenarios {
-  rest = """
-    "sites": [\{"name": "Stand", "at": 350, "offset": -12}],
-    "trees": [\{"at": 30, "until": 150, "spacing": 40, "offset": 40, "kind": "maple", "height": 20}]
-    """
-  with_tool(
-    () => expect_refusal(
-      scene_text(hairpin.replace("200}]", "100}]"), 350, 40, rest),
-      `"trees[0].offset": puts it on the road near 353 m`,
-    )
-  )
-}
-
-test "a scene that would be overwritten is told so, whatever stands in its road" with scenarios {
-  with_tool(() => {
-    sites = `"sites": [{"name": "Field", "at": 100, "offset": 40}]`
-    write_file("warnings.txt", scene_text(hairpin, 363, 40, sites))
-    expect run_command("warnings.txt .")
-      == refused("the scene has an output's name, and would be overwritten")
-  })
-}
-
-// The scene is refused if something's in the way, and otherwise only for a near miss. A refusal
-// names the entry, and a place where it happens.
-fn expect_verdict(described: Scene, verdict: Verdict, fault: Str) {
-  write_file("drawn.json", json.encode(described))
-  ended = run_command("drawn.json out --every 1000")
-  if verdict.is_in_the_way or ended.exit_code != 0 {
-    expect ended.exit_code == 2
-    expect verdict.near.any(
-      at => ended == refused("\"{verdict.entry}.offset\": puts it {fault} near {at.round()} m")
-    )
-  }
-}
-
-type FewScenes = Int where 0 <= it < 12
-
-test "whatever is on any part of any road is refused, and what's just off it isn't" (
-  seed: FewScenes,
-) with scenarios {
-  set_time_limit(120s)
-  var rng = random.new(u64(seed))
-  cases = obstacles.Kind.all.flat_map(kind => obstacles.either_side_of_the_edge(edit rng, kind))
-  with_tool(() => {
-    for (described, verdict) in cases { expect_verdict(described, verdict, "on the road") }
-  })
-}
-
-const straight = `[{"length": 600}]`
-
-test "a pine whose boughs a driver would pass through is refused" with scenarios {
-  rest = """
-    "sites": [\{"name": "Stand", "at": 500, "offset": -12}],
-    "trees": [\{"at": 300, "offset": 4.2}]
-    """
-  with_tool(
-    () => expect_refusal(
-      scene_text(straight, 500, 40, rest),
-      `"trees[0].offset": puts it in the drivers' way near 300 m`,
-    )
-  )
-}
-
-test "a lobster or a post that a driver would pass through is refused" with scenarios {
-  // On the ground, its tail fans out across the inbound lane. Its post is 2.4 m in radius.
-  rest = """
-    "sites": [
-      \{"name": "Stand", "at": 500, "offset": -40},
-      \{"name": "Verge", "at": 300, "offset": -4, "lift": {each(0, 20)}}
-    ]
-    """
-  with_tool(
-    () => expect_refusal(
-      scene_text(straight, 500, 40, rest).replace(`"height": 10`, `"height": 80`),
-      `"sites[1].offset": puts it in the drivers' way near 300 m`,
-    )
-  )
-}
-
-fn expect_tables(source: Str, tables: Str) {
-  write_file("right.json", source)
-  expect run_command("right.json out --every 1000") == CommandResult { stdout: tables }
-}
-
 test "boughs that only hang over the road or its edge are allowed" with scenarios {
   rest = """
     "sites": [
@@ -383,19 +283,7 @@ test "boughs that only hang over the road or its edge are allowed" with scenario
     Stand  inbound       -8.5      -9.0    0.5  too late
 
     """
-  with_tool(() => expect_tables(scene_text(hairpin, 363, 100, rest), tables))
-}
-
-test "whatever either driver's eye passes through is refused, and what it just misses isn't" (
-  seed: FewScenes,
-  kind: obstacles.Reacher,
-) with scenarios {
-  set_time_limit(120s)
-  var rng = random.new(u64(seed))
-  cases = obstacles.either_side_of_an_eye(edit rng, kind)
-  with_tool(() => {
-    for (described, verdict) in cases { expect_verdict(described, verdict, "in the drivers' way") }
-  })
+  with_tool(() => expect_tables_with("", scene_text(hairpin, 363, 100, rest), tables))
 }
 
 test "a second barn hides the lobster" with scenarios {
@@ -417,7 +305,7 @@ test "a second barn hides the lobster" with scenarios {
     Stand  inbound          -         -      -  never seen
 
     """
-  with_tool(() => expect_tables(scene_text(`[{"length": 300}]`, 290, 100, rest), tables))
+  with_tool(() => expect_tables_with("", scene_text(`[{"length": 300}]`, 290, 100, rest), tables))
 }
 
 test "a barn and a tree on hilltops hide lobsters on posts" with scenarios {
@@ -450,7 +338,7 @@ test "a barn and a tree on hilltops hide lobsters on posts" with scenarios {
     Right  inbound          -         -      -  never seen
 
     """
-  with_tool(() => expect_tables(scene_text(`[{"length": 300}]`, 290, 100, rest), tables))
+  with_tool(() => expect_tables_with("", scene_text(`[{"length": 300}]`, 290, 100, rest), tables))
 }
 
 test "a long barn after a bend lies along the road there" with scenarios {
@@ -473,7 +361,8 @@ test "a long barn after a bend lies along the road there" with scenarios {
 
     """
   with_tool(
-    () => expect_tables(
+    () => expect_tables_with(
+      "",
       scene_text(`[{"length": 40, "turn": 90}, {"length": 300}]`, 330, 100, rest),
       tables,
     )
@@ -815,16 +704,6 @@ test "over 16 entries that aren't kept are refused, but only with --cut" with sc
     expect results_in("out") == earlier
     write_file("fewer.json", source.replace(`"at": 10,`, `"at": 10, "keep": true,`))
     expect run_command("fewer.json out --every 1000 --cut 1").exit_code == 0
-  })
-}
-
-test "a tree in the drivers' way is refused even if it could be cut" with scenarios {
-  rest =
-    `"sites": [{"name": "Stand", "at": 500, "offset": -12}], "trees": [{"at": 300, "offset": 4.2}]`
-  with_tool(() => {
-    write_file("wrong.json", scene_text(straight, 500, 40, rest))
-    expect run_command("wrong.json out --cut 1")
-      == refused(`"trees[0].offset": puts it in the drivers' way near 300 m`)
   })
 }
 
@@ -1258,7 +1137,7 @@ test "sites on both sides of a switchback's upper leg are seen from it" with sce
     Uphill    inbound        2.0       1.0    1.0  too brief, longest, in view from the start
 
     """
-  with_tool(() => expect_tables(climbing_scene(switchback, 643, 800, rest), tables))
+  with_tool(() => expect_tables_with("", climbing_scene(switchback, 643, 800, rest), tables))
 }
 
 test "sites and a barn stand beside the upper leg of a switchback that goes down" with scenarios {
@@ -1285,7 +1164,7 @@ test "sites and a barn stand beside the upper leg of a switchback that goes down
     Barn  inbound          -         -      -  never seen
 
     """
-  with_tool(() => expect_tables(climbing_scene(stretches, 100, 800, rest), tables))
+  with_tool(() => expect_tables_with("", climbing_scene(stretches, 100, 800, rest), tables))
 }
 
 test "no ridge hides a site beyond a switchback's lower leg" with scenarios {
@@ -1303,7 +1182,7 @@ test "no ridge hides a site beyond a switchback's lower leg" with scenarios {
     Field  inbound       14.0       7.0    7.0  noticed, longest
 
     """
-  with_tool(() => expect_tables(climbing_scene(switchback, 20, 225, rest), tables))
+  with_tool(() => expect_tables_with("", climbing_scene(switchback, 20, 225, rest), tables))
 }
 
 test "a site is seen from under a bridge" with scenarios {
@@ -1322,7 +1201,7 @@ test "a site is seen from under a bridge" with scenarios {
     Stand  inbound        5.0       0.0    5.0  noticed, longest
 
     """
-  with_tool(() => expect_tables(climbing_scene(stretches, 280, 350, rest), tables))
+  with_tool(() => expect_tables_with("", climbing_scene(stretches, 280, 350, rest), tables))
 }
 
 test "the sites on the owner's switchback get about as long as they're in plain view" {

@@ -10,7 +10,9 @@ pub fn stretch(length: F64, turn: F64 = 0, rise: F64 = 0) -> Stretch {
 }
 
 // At 72 km/h, a car covers 20 m a second.
-pub fn plan_of(stretches: [Stretch]) -> RoadPlan { RoadPlan { speed: 72, stretches } }
+pub fn plan_of(stretches: [Stretch], speed: F64 = 72) -> RoadPlan { RoadPlan { speed, stretches } }
+
+pub fn straight(length: F64, speed: F64 = 72) -> RoadPlan { plan_of([stretch(length)], speed) }
 
 // Bare land, with one site to the right of the turnoff.
 pub fn scene_of(road: RoadPlan, turnoff: F64) -> Scene {
@@ -20,6 +22,44 @@ pub fn scene_of(road: RoadPlan, turnoff: F64) -> Scene {
     landmark: Landmark { height: 8, required_pixels: 20 },
     sites: [Site { name: "Lawn", at: turnoff, offset: 12 }],
   }
+}
+
+// A scene for a case whose answer is written out. Few frames keep it quick, and a high count of
+// pixels keeps its sightings from flickering.
+pub fn scene_with(
+  road: RoadPlan,
+  turnoff: F64,
+  sites: [Site],
+  hills: [Hill] = [],
+  trees: [Trees] = [],
+  barns: [Barn] = [],
+  height: F64 = 10,
+  required_pixels: Int = 100,
+  frames_per_second: Int = 2,
+) -> Scene {
+  Scene {
+    road,
+    turnoff: Turnoff { at: turnoff },
+    landmark: Landmark { height, required_pixels },
+    sites,
+    hills,
+    trees,
+    barns,
+    view: View { frames_per_second },
+  }
+}
+
+pub fn site(name: Str, at: F64, offset: F64, lift: F64 = 0) -> Site {
+  Site { name, at, offset, lift }
+}
+
+pub fn maple(at: F64, offset: F64, height: F64 = 12) -> Trees {
+  Trees { at, offset, height, kind: :maple }
+}
+
+// The road comes back 40 m to the right of where it went out.
+pub fn hairpin(way_back: F64 = 200) -> RoadPlan {
+  plan_of([stretch(200), stretch(63, turn: 180), stretch(way_back)], speed: 70)
 }
 
 pub fn between(edit rng: random.Rng, low: F64, high: F64) -> F64 {
