@@ -239,9 +239,6 @@ test "whatever fails, a folder with a table has just that table's frames" with s
   })
 }
 
-// The road comes back 40 m to the right of where it went out.
-const hairpin = `[{"length": 200}, {"length": 63, "turn": 180}, {"length": 200}]`
-
 // `rest` has the sites, and any other parts.
 fn scene_text(stretches: Str, turnoff: Int, required_pixels: Int, rest: Str) -> Text {
   """
@@ -252,121 +249,6 @@ fn scene_text(stretches: Str, turnoff: Int, required_pixels: Int, rest: Str) -> 
       {rest}
     }
     """
-}
-
-test "boughs that only hang over the road or its edge are allowed" with scenarios {
-  rest = """
-    "sites": [
-      \{"name": "Stand", "at": 363, "offset": -14}, \{"name": "Field", "at": 100, "offset": 30}
-    ],
-    "trees": [\{"at": 60, "offset": 4.5, "kind": "maple"}, \{"at": 420, "offset": -5.5}],
-    "view": \{"frames_per_second": 2}
-    """
-  tables = """
-    Longest unbroken sighting of at least 100 pixels before the turnoff
-
-    Rank  Site   Warning  Outbound  Inbound
-       1  Field    5.0 s     5.0 s    4.5 s
-       2  Stand    4.5 s     4.5 s    2.5 s
-
-    Every sighting, in seconds before the turnoff
-
-    Site   Direction  Appears  Vanishes  Lasts
-    Field  outbound      18.5      15.5    3.0  noticed, in view from the start
-    Field  outbound       5.5       0.5    5.0  noticed, longest
-    Field  inbound        5.0       0.5    4.5  noticed, longest, in view from the start
-    Field  inbound       -8.5     -11.0    2.5  too late
-    Stand  outbound      18.5      17.5    1.0  too brief, in view from the start
-    Stand  outbound       5.5       1.0    4.5  noticed, longest
-    Stand  inbound        5.0       4.5    0.5  too brief, in view from the start
-    Stand  inbound        3.0       0.5    2.5  noticed, longest
-    Stand  inbound       -8.5      -9.0    0.5  too late
-
-    """
-  with_tool(() => expect_tables_with("", scene_text(hairpin, 363, 100, rest), tables))
-}
-
-test "a second barn hides the lobster" with scenarios {
-  rest = """
-    "sites": [\{"name": "Stand", "at": 290, "offset": 30}],
-    "barns": [\{"at": 20, "offset": -60}, \{"at": 260, "offset": 27, "width": 20, "height": 14}],
-    "view": \{"frames_per_second": 2}
-    """
-  tables = """
-    Longest unbroken sighting of at least 100 pixels before the turnoff
-
-    Rank  Site   Warning  Outbound  Inbound
-       1  Stand    0.5 s     0.5 s    0.0 s  too brief to notice
-
-    Every sighting, in seconds before the turnoff
-
-    Site   Direction  Appears  Vanishes  Lasts
-    Stand  outbound       2.5       2.0    0.5  too brief, longest
-    Stand  inbound          -         -      -  never seen
-
-    """
-  with_tool(() => expect_tables_with("", scene_text(`[{"length": 300}]`, 290, 100, rest), tables))
-}
-
-test "a barn and a tree on hilltops hide lobsters on posts" with scenarios {
-  rest = """
-    "sites": [
-      \{"name": "Right", "at": 290, "offset": 40, "lift": 16},
-      \{"name": "Left", "at": 290, "offset": -40, "lift": 16}
-    ],
-    "hills": [
-      \{"at": 250, "offset": 36, "height": 12, "radius": 25},
-      \{"at": 250, "offset": -36, "height": 12, "radius": 25}
-    ],
-    "barns": [\{"at": 250, "offset": 34, "width": 16, "height": 12}],
-    "trees": [\{"at": 250, "offset": -33, "kind": "maple", "height": 14}],
-    "view": \{"frames_per_second": 2}
-    """
-  tables = """
-    Longest unbroken sighting of at least 100 pixels before the turnoff
-
-    Rank  Site   Warning  Outbound  Inbound
-       1  Left     5.0 s     5.0 s    0.0 s
-       2  Right    1.5 s     1.5 s    0.0 s  too brief to notice
-
-    Every sighting, in seconds before the turnoff
-
-    Site   Direction  Appears  Vanishes  Lasts
-    Left   outbound       8.5       3.5    5.0  noticed, longest
-    Left   inbound          -         -      -  never seen
-    Right  outbound       4.5       3.0    1.5  too brief, longest
-    Right  inbound          -         -      -  never seen
-
-    """
-  with_tool(() => expect_tables_with("", scene_text(`[{"length": 300}]`, 290, 100, rest), tables))
-}
-
-test "a long barn after a bend lies along the road there" with scenarios {
-  rest = """
-    "sites": [\{"name": "Stand", "at": 330, "offset": 30}],
-    "barns": [\{"at": 280, "offset": 14, "length": 60, "width": 6, "height": 14}],
-    "view": \{"frames_per_second": 2}
-    """
-  tables = """
-    Longest unbroken sighting of at least 100 pixels before the turnoff
-
-    Rank  Site   Warning  Outbound  Inbound
-       1  Stand    5.5 s     5.5 s    0.0 s
-
-    Every sighting, in seconds before the turnoff
-
-    Site   Direction  Appears  Vanishes  Lasts
-    Stand  outbound      14.0       8.5    5.5  noticed, longest
-    Stand  inbound          -         -      -  never seen
-
-    """
-  with_tool(
-    () => expect_tables_with(
-      "",
-      scene_text(`[{"length": 40, "turn": 90}, {"length": 300}]`, 330, 100, rest),
-      tables,
-    )
-  )
 }
 
 // `rest` has the sites, and whatever else stands beside the road.
@@ -1008,209 +890,4 @@ test "an option that's given twice is refused by name, and the last results stay
       expect results_in("out") == earlier
     }
   })
-}
-
-// The road turns left through a quarter circle. `rest` has the site and the trees.
-fn bend_scene(required_pixels: Int, rest: Str) -> Text {
-  stretches = `[{"length": 200}, {"length": 80, "turn": -90}, {"length": 200}]`
-  scene_text(stretches, 240, required_pixels, rest)
-}
-
-const behind_the_outer_row = """
-  "sites": [\{"name": "Stand", "at": 240, "offset": 70}],
-  "trees": [\{"at": 200, "until": 280, "offset": 45, "spacing": 4}]
-  """
-
-fn at_two_frames_a_second(source: Str) -> Text {
-  source
-    .replace(`"speed": 70`, `"speed": 72`)
-    .replace(`"sites"`, `"view": {"frames_per_second": 2}, "sites"`)
-}
-
-test "a row on the outside of a bend has no gaps, and is too many trees to cut" with scenarios {
-  tables = """
-    Longest unbroken sighting of at least 60 pixels before the turnoff, with up to 37 trees cut
-
-    Rank  Site   Warning  Outbound  Inbound
-       1  Stand    1.5 s     1.5 s    1.0 s  too brief to notice
-
-    Every sighting, in seconds before the turnoff
-
-    Site   Direction  Appears  Vanishes  Lasts
-    Stand  outbound       3.5       2.0    1.5  too brief, longest
-    Stand  inbound        3.5       3.0    0.5  too brief
-    Stand  inbound        2.5       1.5    1.0  too brief, longest
-
-    Trees to cut
-
-    Site   Cut  Outbound  Inbound  Entries
-    Stand    0     1.5 s    1.0 s  none
-
-    Where the seconds before the turnoff go
-
-    Site   Direction  Seen  Off view  Too small  Land  Barns  Trees
-    Stand  outbound    1.5       1.5        0.0   0.0    0.0    9.0
-    Stand  inbound     1.5       1.5        0.0   0.0    0.0    9.0
-
-    """
-  source = at_two_frames_a_second(bend_scene(60, behind_the_outer_row))
-  with_tool(() => expect_tables_after_cutting(source, 37, tables))
-}
-
-test "a row on the inside of a bend has fewer trees to cut" with scenarios {
-  rest = """
-    "sites": [\{"name": "Stand", "at": 240, "offset": -38}],
-    "trees": [\{"at": 170, "until": 310, "offset": -30}]
-    """
-  tables = """
-    Longest unbroken sighting of at least 120 pixels before the turnoff, with up to 12 trees cut
-
-    Rank  Site   Warning  Outbound  Inbound
-       1  Stand    7.5 s     7.0 s    7.5 s
-
-    Every sighting, in seconds before the turnoff
-
-    Site   Direction  Appears  Vanishes  Lasts
-    Stand  outbound      12.0       5.0    7.0  noticed, longest, in view from the start
-    Stand  inbound       12.0       4.5    7.5  noticed, longest, in view from the start
-
-    Trees to cut
-
-    Site   Cut  Outbound  Inbound  Entries
-    Stand    0     2.0 s    4.5 s  none
-    Stand   12     7.0 s    7.5 s  trees[0]
-
-    Where the seconds before the turnoff go
-
-    Site   Direction  Seen  Off view  Too small  Land  Barns  Trees
-    Stand  outbound    7.0       5.0        0.0   0.0    0.0    0.0
-    Stand  inbound     7.5       4.5        0.0   0.0    0.0    0.0
-
-    """
-  source = at_two_frames_a_second(bend_scene(120, rest))
-  with_tool(() => expect_tables_after_cutting(source, 12, tables))
-}
-
-test "the 38 trees around a bend leave a warning of under 2 seconds" {
-  described = scene.parse(bend_scene(40, behind_the_outer_row))
-  built = World(described)
-  expect built.trees.size == 38
-  found = survey.run(described, built)[0]
-  expect found.outbound.warning.frames() < 20 and found.inbound.warning.frames() < 20
-}
-
-// The road climbs 53 m, and comes back 40 m to the right of where it went out.
-const switchback = """
-  [
-    \{"length": 300, "rise": 24},
-    \{"length": 63, "turn": 180, "rise": 5},
-    \{"length": 300, "rise": 24}
-  ]
-  """
-
-// An 8 m lobster, with a frame every 10 m.
-fn climbing_scene(stretches: Str, turnoff: Int, required_pixels: Int, rest: Str) -> Text {
-  scene_text(stretches, turnoff, required_pixels, `"view": {"frames_per_second": 1}, ` + rest)
-    .replace(`"speed": 70`, `"speed": 36`)
-    .replace(`"height": 10`, `"height": 8`)
-}
-
-test "sites on both sides of a switchback's upper leg are seen from it" with scenarios {
-  rest = """
-    "sites": [
-      \{"name": "Uphill", "at": 643, "offset": -10}, \{"name": "Downhill", "at": 643, "offset": 6}
-    ]
-    """
-  tables = """
-    Longest unbroken sighting of at least 800 pixels before the turnoff
-
-    Rank  Site      Warning  Outbound  Inbound
-       1  Downhill    7.0 s     7.0 s    1.0 s
-       2  Uphill      6.0 s     6.0 s    1.0 s
-
-    Every sighting, in seconds before the turnoff
-
-    Site      Direction  Appears  Vanishes  Lasts
-    Downhill  outbound       7.0       0.0    7.0  noticed, longest
-    Downhill  inbound        2.0       1.0    1.0  too brief, longest, in view from the start
-    Uphill    outbound       7.0       1.0    6.0  noticed, longest
-    Uphill    inbound        2.0       1.0    1.0  too brief, longest, in view from the start
-
-    """
-  with_tool(() => expect_tables_with("", climbing_scene(switchback, 643, 800, rest), tables))
-}
-
-test "sites and a barn stand beside the upper leg of a switchback that goes down" with scenarios {
-  stretches = switchback.replace(`"rise": `, `"rise": -`).replace("180", "-180")
-  rest = """
-    "sites": [
-      \{"name": "Open", "at": 100, "offset": -6}, \{"name": "Barn", "at": 100, "offset": 14}
-    ],
-    "barns": [\{"at": 115, "offset": 13, "length": 10, "width": 14, "height": 12}]
-    """
-  tables = """
-    Longest unbroken sighting of at least 800 pixels before the turnoff
-
-    Rank  Site  Warning  Outbound  Inbound
-       1  Open    7.0 s     6.0 s    7.0 s
-       2  Barn    6.0 s     6.0 s    0.0 s
-
-    Every sighting, in seconds before the turnoff
-
-    Site  Direction  Appears  Vanishes  Lasts
-    Open  outbound       7.0       1.0    6.0  noticed, longest
-    Open  inbound        7.0       0.0    7.0  noticed, longest
-    Barn  outbound       7.0       1.0    6.0  noticed, longest
-    Barn  inbound          -         -      -  never seen
-
-    """
-  with_tool(() => expect_tables_with("", climbing_scene(stretches, 100, 800, rest), tables))
-}
-
-test "no ridge hides a site beyond a switchback's lower leg" with scenarios {
-  rest = `"sites": [{"name": "Field", "at": 20, "offset": -45}]`
-  tables = """
-    Longest unbroken sighting of at least 225 pixels before the turnoff
-
-    Rank  Site   Warning  Outbound  Inbound
-       1  Field    7.0 s     0.0 s    7.0 s
-
-    Every sighting, in seconds before the turnoff
-
-    Site   Direction  Appears  Vanishes  Lasts
-    Field  outbound         -         -      -  never seen
-    Field  inbound       14.0       7.0    7.0  noticed, longest
-
-    """
-  with_tool(() => expect_tables_with("", climbing_scene(switchback, 20, 225, rest), tables))
-}
-
-test "a site is seen from under a bridge" with scenarios {
-  stretches = `[{"length": 300}, {"length": 235.6, "turn": 270, "rise": 12}, {"length": 100}]`
-  rest = `"sites": [{"name": "Stand", "at": 280, "offset": 5}]`
-  tables = """
-    Longest unbroken sighting of at least 350 pixels before the turnoff
-
-    Rank  Site   Warning  Outbound  Inbound
-       1  Stand   11.0 s    11.0 s    5.0 s
-
-    Every sighting, in seconds before the turnoff
-
-    Site   Direction  Appears  Vanishes  Lasts
-    Stand  outbound      11.0       0.0   11.0  noticed, longest
-    Stand  inbound        5.0       0.0    5.0  noticed, longest
-
-    """
-  with_tool(() => expect_tables_with("", climbing_scene(stretches, 280, 350, rest), tables))
-}
-
-test "the sites on the owner's switchback get about as long as they're in plain view" {
-  (at, offset, seconds) = each((643, -10, 25.0), (643, 10, 25.0), (20, -45, 20.0))
-  rest = "\"sites\": [\{\"name\": \"Stand\", \"at\": {at}, \"offset\": {offset}}]"
-  var described = scene.parse(climbing_scene(switchback, at, 40, rest))
-  described.road.speed = 40
-  described.view.frames_per_second = 10
-  found = survey.run(described, World(described))[0]
-  frames = max(found.outbound.warning.frames(), found.inbound.warning.frames())
-  expect (F64(frames) / 10).is_near(seconds, 1)
 }

@@ -62,6 +62,19 @@ pub fn hairpin(way_back: F64 = 200) -> RoadPlan {
   plan_of([stretch(200), stretch(63, turn: 180), stretch(way_back)], speed: 70)
 }
 
+// The road turns left through a quarter circle.
+pub fn left_bend(speed: F64 = 72) -> RoadPlan {
+  plan_of([stretch(200), stretch(80, turn: -90), stretch(200)], speed)
+}
+
+// It runs around the outside of that bend.
+pub const outer_row = Trees { at: 200, until: 280.0, offset: 45, spacing: 4 }
+
+// The road climbs 53 m, and comes back 40 m to the right of where it went out.
+pub fn switchback_road(speed: F64) -> RoadPlan {
+  plan_of([stretch(300, rise: 24), stretch(63, turn: 180, rise: 5), stretch(300, rise: 24)], speed)
+}
+
 pub fn between(edit rng: random.Rng, low: F64, high: F64) -> F64 {
   low + (high - low) * rng.float()
 }

@@ -1,4 +1,4 @@
-import ./samples { plan_of, scene_of, stretch }
+import ./samples { plan_of, scene_of, scene_with, stretch }
 import ./scene { Barn, Landmark, Trees, View }
 
 // The road crests at 150 m, and the turnoff is 100 m beyond that.
@@ -85,4 +85,34 @@ test "a tree slips between two frames as README.md says, and more frames catch i
   described.road.speed = 90
   described.trees = [Trees { at, offset: 6, height: 3 }]
   expect frames_of_warning(described, 80, finer, rate) == frames
+}
+
+test "the 38 trees around a bend leave a warning of under 2 seconds" {
+  described = scene_with(
+    samples.left_bend(speed: 70),
+    turnoff: 240,
+    sites: [samples.site("Stand", 240, 70)],
+    trees: [samples.outer_row],
+    required_pixels: 40,
+    frames_per_second: 10,
+  )
+  built = World(described)
+  expect built.trees.size == 38
+  found = run(described, built)[0]
+  expect found.outbound.warning.frames() < 20 and found.inbound.warning.frames() < 20
+}
+
+test "the sites on the owner's switchback get about as long as they're in plain view" {
+  (at, offset, seconds) = each((643.0, -10.0, 25.0), (643.0, 10.0, 25.0), (20.0, -45.0, 20.0))
+  described = scene_with(
+    samples.switchback_road(speed: 40),
+    turnoff: at,
+    sites: [samples.site("Stand", at, offset)],
+    height: 8,
+    required_pixels: 40,
+    frames_per_second: 10,
+  )
+  found = run(described, World(described))[0]
+  frames = max(found.outbound.warning.frames(), found.inbound.warning.frames())
+  expect (F64(frames) / 10).is_near(seconds, 1)
 }
