@@ -75,6 +75,16 @@ pub fn switchback_road(speed: F64) -> RoadPlan {
   plan_of([stretch(300, rise: 24), stretch(63, turn: 180, rise: 5), stretch(300, rise: 24)], speed)
 }
 
+// The first maple hides the stand, which would otherwise beat the field. The second hides nothing.
+pub fn stand_and_field() -> Scene {
+  scene_with(
+    straight(400),
+    turnoff: 300,
+    sites: [site("Field", 300, -34), site("Stand", 300, 20)],
+    trees: [maple(220, 12), maple(40, -15)],
+  )
+}
+
 pub fn between(edit rng: random.Rng, low: F64, high: F64) -> F64 {
   low + (high - low) * rng.float()
 }
