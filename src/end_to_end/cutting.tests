@@ -266,3 +266,28 @@ test "over 16 entries that aren't kept are refused, but only with --cut" with sc
     expect run_command("fewer.json out --every 1000 --cut 1").exit_code == 0
   })
 }
+
+test "a run without --cut has no limit on its entries, and no tables about them" with scenarios {
+  described = scene_with(
+    straight(300),
+    turnoff: 290,
+    sites: [site("Stand", 290, 24)],
+    trees: List.filled_by(17, index => Trees { at: F64(10 + 10 * index), offset: -20 }),
+    required_pixels: 340,
+    frames_per_second: 1,
+  )
+  tables = """
+    Longest unbroken sighting of at least 340 pixels before the turnoff
+
+    Rank  Site   Warning  Outbound  Inbound
+       1  Stand    6.0 s     6.0 s    0.0 s
+
+    Every sighting, in seconds before the turnoff
+
+    Site   Direction  Appears  Vanishes  Lasts
+    Stand  outbound       7.0       1.0    6.0  noticed, longest
+    Stand  inbound          -         -      -  never seen
+
+    """
+  expect_tables(described, tables)
+}

@@ -213,11 +213,12 @@ test "a height that a driver would pass through is refused, and the last results
     site("Verge", 60, -4, lift: each(0.0, 20.0)),
   ])
   options = "--every 1000 {each("", "--cut 1")}"
+  too_tall = each("80,6", "6,80")
   with_tool(() => {
     write_scene("verge.json", described)
     expect run_command("verge.json out {options} --heights 6").exit_code == 0
     earlier = results_in("out")
-    expect run_command("verge.json out {options} --heights 80,6") == refused(
+    expect run_command("verge.json out {options} --heights {too_tall}") == refused(
       `"sites[1].offset": puts it in the drivers' way near 60 m, `
         + "if it's 80 m tall as in --heights"
     )

@@ -1,10 +1,36 @@
-// Scenes that are refused, since something is on the road or in the drivers' way.
+// Scenes that are refused, mostly since something is on the road or in the drivers' way.
 import random
-import server/scenarios { run_command }
+import server/scenarios { run_command, write_file }
 import ../main { expect_refusal, refused, with_tool, write_scene }
 import ../obstacles { Verdict }
 import ../samples { hairpin, plan_of, scene_with, site, straight, stretch }
-import ../scene { Barn, Scene, Trees }
+import ../scene { Barn, Scene, Site, Trees }
+
+test "a misspelled field is refused" with scenarios {
+  source = """
+    \{
+      "road": \{"speed": 72, "stretches": [\{"length": 120}]},
+      "turnoff": \{"at": 100},
+      "landmark": \{"height": 10, "required_pixels": 100},
+      "sites": [
+        \{"name": "Stand", "at": 100, "offset": -40},
+        \{"name": "Verge", "at": 60, "offset": -4, "lift": 20}
+      ],
+      "tress": [\{"at": 50, "offset": -20}]
+    }
+    """
+  with_tool(() => {
+    write_file("wrong.json", source)
+    expect run_command("wrong.json out")
+      == refused("line 9: tress isn't allowed here. Did you mean trees?")
+  })
+}
+
+test "a name that differs from another only in case and spaces is refused" with scenarios {
+  sites: List<Site> = [site("Stand", 100, -40), site("STAND ", 60, 20)]
+  described = scene_with(straight(120), turnoff: 100, sites: sites)
+  expect_refusal(described, `"sites[1].name": is already another site's`)
+}
 
 test "a site on the other leg of a hairpin is refused" with scenarios {
   described =
