@@ -1,12 +1,11 @@
 import random
-import ./samples { between, deleting, wooded_scene }
+import ./samples { between, found_by_hand, wooded_scene }
 
-// The warning that the owner gets by deleting these entries, and typing the height into the scene.
-fn warning_by_hand(site: Site, height: Extent, entries: [Size], described: Scene) -> Size {
-  var edited = deleting(entries, described)
-  edited.sites = [site]
-  edited.landmark.height = height
-  found = survey.run(edited, World(edited))[0]
+// The warning that the owner gets by typing the height into the scene, and deleting these entries.
+fn warning_if_typed(site: Site, height: Extent, entries: [Size], described: Scene) -> Size {
+  var typed = described
+  typed.landmark.height = height
+  found = found_by_hand(site, entries, typed)
   max(found.outbound.warning.frames(), found.inbound.warning.frames())
 }
 
@@ -25,7 +24,7 @@ test "each figure is the warning of a scene with that height, in whichever direc
     expect compared.heights == heights
     expect compared.rows == findings.map(finding => Row {
       site: finding.site,
-      warnings: heights.map(height => warning_by_hand(finding.site, height, [], described)),
+      warnings: heights.map(height => warning_if_typed(finding.site, height, [], described)),
     })
 
     for finding in findings {
@@ -51,13 +50,13 @@ test "each site's own plan is carried out at every height" {
     expect compared.rows == made.map(plan => Row {
       site: plan.finding.site,
       warnings: heights.map(height => {
-        warning_by_hand(plan.finding.site, height, plan.entries(), described)
+        warning_if_typed(plan.finding.site, height, plan.entries(), described)
       }),
     })
 
     for row in compared.rows {
       helped += [0, 2].count(column => {
-        row.warnings[column] > warning_by_hand(row.site, heights[column], [], described)
+        row.warnings[column] > warning_if_typed(row.site, heights[column], [], described)
       })
     }
   }

@@ -1,13 +1,10 @@
-import ./drive { Drive }
-
-fn trip_of(pixels: [Size], turnoff: Size) -> Trip {
-  Trip(Drive { direction: :outbound, places: List.filled(pixels.size, 0.0), turnoff }, pixels, 5)
-}
+import ./samples { trip_of }
 
 test "the saved frames include the turnoff, and both ends of the warning" {
-  expect to_save(trip_of([0, 0, 9, 9, 9, 9, 9, 0, 0, 0, 0, 0, 0, 0, 0], 9), 5) == [2, 4, 6, 9, 14]
-  expect to_save(trip_of([0, 0, 0, 0], 3), 2) == [1, 3]
-  expect to_save(trip_of([0, 9, 0], 1), 1) == [0, 1, 2]
+  long = trip_of([0, 0, 9, 9, 9, 9, 9, 0, 0, 0, 0, 0, 0, 0, 0], required: 5, turnoff: 9)
+  expect to_save(long, 5) == [2, 4, 6, 9, 14]
+  expect to_save(trip_of([0, 0, 0, 0], required: 5, turnoff: 3), 2) == [1, 3]
+  expect to_save(trip_of([0, 9, 0], required: 5, turnoff: 1), 1) == [0, 1, 2]
 }
 
 test "a frame's name is known again" (direction: Direction, frame: Size) {

@@ -1,12 +1,6 @@
 import random
 import ./obstacles
-import ./samples { deleting, wooded_scene }
-
-// What a run without --cut finds for the site, once the owner has deleted these entries.
-fn found_by_hand(site: Site, entries: [Size], described: Scene) -> Finding {
-  deleted = Scene { ..deleting(entries, described), sites: [site] }
-  survey.run(deleted, World(deleted))[0]
-}
+import ./samples { found_by_hand, wooded_scene }
 
 fn trees_of(entries: [Size], described: Scene) -> Int {
   entries.sum(entry => obstacles.trunks_of(described.trees[entry], described.road).size)

@@ -1,18 +1,16 @@
-import ./drive { Direction, Drive }
-import ./samples { plan_of, scene_of, stretch }
+import ./samples { plan_of, scene_of, stretch, trip_of }
 import ./scene { Site, View }
 
-// Each character is a frame, and # is a sighting. The turnoff is at frame 10.
-fn trip(direction: Direction, frames: Str) -> Trip {
-  course = Drive { direction, places: List.filled(frames.size, 0.0), turnoff: 10 }
-  Trip(course, frames.bytes.map(mark => if mark == '#' { 20 } else { 19 }), 20)
+fn counts_of(marks: Str) -> List<Size> {
+  marks.bytes.map(mark => if mark == '#' { 20 } else { 19 })
 }
 
+// Each character is a frame, and # is a sighting.
 fn finding(name: Str, outbound: Str, inbound: Str) -> Finding {
   Finding {
     site: Site { name, at: 0, offset: 9 },
-    outbound: trip(:outbound, outbound),
-    inbound: trip(:inbound, inbound),
+    outbound: trip_of(counts_of(outbound), required: 20, turnoff: 10),
+    inbound: trip_of(counts_of(inbound), required: 20, turnoff: 10, direction: :inbound),
   }
 }
 

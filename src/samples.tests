@@ -1,9 +1,12 @@
-// Roads and scenes that several modules' tests share.
+// Roads, scenes and trips that several modules' tests share.
 import random
 import shading
 import ./canvas { Ramp, Shape, Surface, Window }
+import ./drive { Direction, Drive }
 import ./mesh { Point, Triangle }
 import ./scene { Barn, Hill, Landmark, RoadPlan, Scene, Site, Stretch, Trees, Turnoff, View }
+import ./survey { Finding, Trip }
+import ./world { World }
 
 pub fn stretch(length: F64, turn: F64 = 0, rise: F64 = 0) -> Stretch {
   Stretch { length, turn, rise, speed: none, inbound_speed: none }
@@ -133,13 +136,29 @@ pub fn wooded_scene(edit rng: random.Rng) -> Scene {
 }
 
 // The scene as the owner would write it once these entries of `trees` are gone.
-pub fn deleting(entries: [Size], described: Scene) -> Scene {
+fn deleting(entries: [Size], described: Scene) -> Scene {
   var trees = List<Trees>()
   for entry, row in described.trees {
     if not entries.has(entry) { trees.push(row) }
   }
 
   Scene { ..described, trees }
+}
+
+// What a run with no options finds for the site alone, once the owner has deleted these entries.
+pub fn found_by_hand(alone: Site, entries: [Size], described: Scene) -> Finding {
+  edited = Scene { ..deleting(entries, described), sites: [alone] }
+  survey.run(edited, World(edited))[0]
+}
+
+// A made-up trip with these counts, which goes nowhere. `turnoff` is the turnoff's frame.
+pub fn trip_of(
+  pixels: [Size],
+  required: Int,
+  turnoff: Size,
+  direction: Direction = :outbound,
+) -> Trip {
+  Trip(Drive { direction, places: List.filled(pixels.size, 0.0), turnoff }, pixels, required)
 }
 
 // Where a ray meets the triangle's plane, if that's ahead and inside it.

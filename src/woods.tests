@@ -1,7 +1,6 @@
 import random
 import ./samples { plan_of, scene_of, stretch, wooded_scene }
 import ./scene { Trees }
-import ./survey
 
 fn woods_of(trees: [Trees]) -> Woods {
   described = Scene { ..scene_of(plan_of([stretch(100)]), 50), trees }
@@ -35,8 +34,7 @@ test "every choice's counts and score are those of the scene with its entries de
     var scores = List<Score>()
     for bits in 0..(1 << woods.groves.size) {
       cut = Choice { bits: u16(bits) }
-      deleted = samples.deleting(entries_in(cut, woods.groves), described)
-      found = survey.run(Scene { ..deleted, sites: [deleted.sites[0]] }, World(deleted))[0]
+      found = samples.found_by_hand(described.sites[0], entries_in(cut, woods.groves), described)
       for (approach, trip) in [
         (outlook.outbound, found.outbound),
         (outlook.inbound, found.inbound),
