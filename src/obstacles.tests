@@ -59,9 +59,65 @@ pub fn trunks_of(row: Trees, plan: RoadPlan) -> List<F64> {
   places
 }
 
-// Where a thing stands if it has this offset. One that isn't a row stands at `at`.
-fn places_at(offset: F64, at: F64, row: Trees?, plan: RoadPlan) -> List<F64> {
-  if row is some(trees) { trunks_of(Trees { ..trees, offset }, plan) } else { [at] }
+// What's tried beside a road. It's the second entry of its kind, after one that's far away.
+type Thing = site(Site) | row(Trees) | barn(Barn)
+
+fn Thing.moved_to(self, offset: F64) -> Thing {
+  match self {
+    :site(site) => :site(Site { ..site, offset })
+    :row(row) => :row(Trees { ..row, offset })
+    :barn(barn) => :barn(Barn { ..barn, offset })
+  }
+}
+
+fn Thing.entry(self) -> Str {
+  match self {
+    :site(_) => "sites[1]"
+    :row(_) => "trees[1]"
+    :barn(_) => "barns[1]"
+  }
+}
+
+// The scene's one site has to be far away already.
+fn Thing.added_to(self, bare: Scene) -> Scene {
+  match self {
+    :site(site) => Scene { ..bare, sites: bare.sites + [site] }
+    :row(row) => Scene { ..bare, trees: [Trees { at: row.at, offset: 1000 }, row] }
+    :barn(barn) => Scene { ..bare, barns: [Barn { at: barn.at, offset: 1000 }, barn] }
+  }
+}
+
+// Where each of its parts is on the map, at the road's own height. Only a row has more than one.
+fn Thing.stances(self, plan: RoadPlan) -> List<Stance> {
+  (places, offset): (List<F64>, F64) = match self {
+    :site(site) => ([site.at], site.offset)
+    :row(row) => (trunks_of(row, plan), row.offset)
+    :barn(barn) => ([barn.at], barn.offset)
+  }
+
+  route = Road(plan)
+  places.map(at => Stance { foot: route.spot(at).beside(offset), ahead: route.spot(at).ahead })
+}
+
+// The length and width of each part on the map.
+fn Thing.floor(self) -> (F64, F64) {
+  if self is :barn(barn) { (barn.length, barn.width) } else { (0, 0) }
+}
+
+// The triangles of each part, as it stands on the land.
+fn Thing.solids(self, bare: Scene, land: Ground) -> List<List<Triangle>> {
+  height = bare.landmark.height
+  @stances(bare.road).map(level => {
+    stance = Stance { ..level, foot: land.under(level.foot) }
+    match self {
+      :site(site) => {
+        raised = Stance { ..stance, foot: stance.foot + vec3(0.0, 0.0, site.lift) }
+        models.post(stance, site.lift, height) + models.lobster(raised, height)
+      }
+      :row(row) => models.tree(stance, row.kind, row.height, 0)
+      :barn(barn) => models.barn(stance, barn)
+    }
+  })
 }
 
 // A road of any width that comes back on itself, above or below, with a view that's quick to draw.
@@ -84,10 +140,11 @@ fn winding_scene(edit rng: random.Rng) -> Scene {
   described
 }
 
-// `floor` is the length and width of what stands at each of the places.
-fn on_the_map(route: Road, entry: Str, places: [F64], offset: F64, floor: (F64, F64)) -> Verdict {
-  var verdict = Verdict { entry, is_in_the_way: false, near: [] }
-  middles = places.map(at => (route.spot(at).beside(offset).xy(), route.spot(at).ahead))
+// Whether the thing is on the road.
+fn on_the_map(thing: Thing, plan: RoadPlan) -> Verdict {
+  var verdict = Verdict { entry: thing.entry(), is_in_the_way: false, near: [] }
+  (route, floor) = (Road(plan), thing.floor())
+  middles = thing.stances(plan).map(stance => (stance.foot.xy(), stance.ahead))
   for at in places_along(route) {
     center = route.spot(at).position.xy()
     for (middle, ahead) in middles {
@@ -103,18 +160,26 @@ fn on_the_map(route: Road, entry: Str, places: [F64], offset: F64, floor: (F64, 
   verdict
 }
 
-// If a thing is in the way at just one of two offsets, returns one between them at which it only
-// just is, and one that's 20 cm further out.
-fn either_side(one: F64, other: F64, is_in_the_way: fn(F64) -> Bool) -> [F64; 2]? {
+// If the thing is in the way at just one of two offsets, returns it moved to one between them at
+// which it only just is, and to one that's 20 cm further out.
+fn either_side(
+  thing: Thing,
+  one: F64,
+  other: F64,
+  is_in_the_way: fn(Thing) -> Bool,
+) -> List<Thing>? {
   var inside = one, outside = other
-  if not is_in_the_way(inside) { swap(edit inside, edit outside) }
-  if not is_in_the_way(inside) or is_in_the_way(outside) { return none }
-  while (inside - outside).abs() > 0.01 {
-    middle = (inside + outside) / 2
-    if is_in_the_way(middle) { inside = middle } else { outside = middle }
+  if not is_in_the_way(thing.moved_to(inside)) { swap(edit inside, edit outside) }
+  if not is_in_the_way(thing.moved_to(inside)) or is_in_the_way(thing.moved_to(outside)) {
+    return none
   }
 
-  [inside, outside + (outside - inside).sign() * 0.2]
+  while (inside - outside).abs() > 0.01 {
+    middle = (inside + outside) / 2
+    if is_in_the_way(thing.moved_to(middle)) { inside = middle } else { outside = middle }
+  }
+
+  [inside, outside + (outside - inside).sign() * 0.2].map(offset => thing.moved_to(offset))
 }
 
 // Returns a scene, and the model's verdict on it, for each side of the road's edge. The thing
@@ -123,33 +188,22 @@ pub fn either_side_of_the_edge(edit rng: random.Rng, kind: Kind) -> List<(Scene,
   loop {
     var bare = winding_scene(edit rng)
     bare.landmark.height = 1
-    route = Road(bare.road)
-    at = route.length * rng.float()
-    row = Trees { at, offset: 0, height: 1, until: min(at + 40, route.length), spacing: 13 }
+    end = bare.road.length()
+    at = end * rng.float()
     (length, width) = (between(edit rng, 1, 60), between(edit rng, 1, 30))
-    tried_row = if kind is :trees { row } else { none }
-    floor = if kind is :barns { (length, width) } else { (0.0, 0.0) }
-    entry = "{kind.name}[1]"
+    thing: Thing = match kind {
+      :sites => :site(Site { name: "Tried", at, offset: 0 })
+      :trees => :row(Trees { at, offset: 0, height: 1, until: min(at + 40, end), spacing: 13 })
+      :barns => :barn(Barn { at, offset: 0, length, width })
+    }
 
     side = if rng.chance(0.5) { -1.0 } else { 1.0 }
-    start = route.width / 2 + floor.1 / 2 + 0.5
+    start = bare.road.width / 2 + thing.floor().1 / 2 + 0.5
     (one, other) = (side * start, side * (start + between(edit rng, 0, 40)))
-    offsets = either_side(one, other, offset => {
-      places = places_at(offset, at, tried_row, bare.road)
-      on_the_map(route, entry, places, offset, floor).is_in_the_way
-    }) else continue
+    both = either_side(thing, one, other, moved => { on_the_map(moved, bare.road).is_in_the_way })
+      else continue
 
-    return offsets.map(offset => {
-      var described = bare
-      match kind {
-        :sites => described.sites.push(Site { name: "Tried", at, offset })
-        :trees => described.trees = [Trees { at, offset: 1000 }, Trees { ..row, offset }]
-        :barns => described.barns = [Barn { at, offset: 1000 }, Barn { at, offset, length, width }]
-      }
-
-      places = places_at(offset, at, tried_row, bare.road)
-      (described, on_the_map(route, entry, places, offset, floor))
-    })
+    return both.map(moved => (moved.added_to(bare), on_the_map(moved, bare.road)))
   }
 }
 
@@ -206,6 +260,21 @@ fn places_where(
   eyes.filter(((_, eye)) => is_by(eye, [low, high]) and is_met(eye)).map(((at, _)) => at)
 }
 
+// Whether one of the eyes passes through the thing.
+fn in_the_lanes(thing: Thing, bare: Scene, land: Ground, eyes: [(F64, Point)]) -> Verdict {
+  var verdict = Verdict { entry: thing.entry(), is_in_the_way: false, near: [] }
+  for solid in thing.solids(bare, land) {
+    inside = places_where(eyes, solid, eye => is_inside(eye, solid))
+    if not inside.is_empty() { verdict.is_in_the_way = true }
+    verdict.near += inside
+    verdict.near += places_where(eyes, solid, eye => solid.any(piece => {
+      is_by(eye, [piece.a, piece.b, piece.c]) and is_within_10_cm(eye, piece)
+    }))
+  }
+
+  verdict
+}
+
 pub type Reacher = pine | maple | lobster | post
 
 // Returns a scene, and the model's verdict on it, for each side of a driver's eye. The thing that's
@@ -213,83 +282,28 @@ pub type Reacher = pine | maple | lobster | post
 pub fn either_side_of_an_eye(edit rng: random.Rng, kind: Reacher) -> List<(Scene, Verdict)> {
   loop {
     var bare = winding_scene(edit rng)
-    route = Road(bare.road)
-    at = route.length * rng.float()
+    at = bare.road.length() * rng.float()
     side = if rng.chance(0.5) { -1.0 } else { 1.0 }
     height = between(edit rng, 5, if kind is :post { 200 } else { 40 })
     lift = if kind is :post { 30.0 } else { between(edit rng, 0, 2) }
     bare.landmark.height = height
     bare.hills = [Hill { at, offset: side * 40, height: 5, radius: 60 }]
-    land = Ground(route, bare.hills)
-    eyes = eyes_along(bare)
-    row = Trees {
-      at: max(at - 30, 0),
-      offset: 0,
-      height,
-      kind: if kind is :pine { :pine } else { :maple },
-      until: at,
-      spacing: 29,
+    row = Trees { at: max(at - 30, 0), offset: 0, height, until: at, spacing: 29 }
+    thing: Thing = match kind {
+      :pine => :row(Trees { ..row, kind: :pine })
+      :maple => :row(Trees { ..row, kind: :maple })
+      :lobster | :post => :site(Site { name: "Tried", at, offset: 0, lift })
     }
 
-    is_a_row = kind is :pine | :maple
-    tried_row = if is_a_row { row } else { none }
-    entry = if is_a_row { "trees[1]" } else { "sites[1]" }
-
-    start = route.width / 2 + 0.4
-    offsets = either_side(side * start, side * (start + 15), offset => {
-      places = places_at(offset, at, tried_row, bare.road)
-      things_at(route, land, places, offset, kind, height, lift).any(thing => {
-        not places_where(eyes, thing, eye => is_inside(eye, thing)).is_empty()
+    (land, eyes) = (Ground(Road(bare.road), bare.hills), eyes_along(bare))
+    start = bare.road.width / 2 + 0.4
+    both = either_side(thing, side * start, side * (start + 15), moved => {
+      moved.solids(bare, land).any(solid => {
+        not places_where(eyes, solid, eye => is_inside(eye, solid)).is_empty()
       })
     }) else continue
 
-    is_by_the_road = offsets.any(offset => {
-      places = places_at(offset, at, tried_row, bare.road)
-      not on_the_map(route, entry, places, offset, (0, 0)).near.is_empty()
-    })
-
-    if is_by_the_road { continue }
-
-    return offsets.map(offset => {
-      var described = bare, verdict = Verdict { entry, is_in_the_way: false, near: [] }
-      if is_a_row {
-        described.trees = [Trees { at, offset: 1000 }, Trees { ..row, offset }]
-      } else {
-        described.sites.push(Site { name: "Tried", at, offset, lift })
-      }
-
-      places = places_at(offset, at, tried_row, bare.road)
-      for thing in things_at(route, land, places, offset, kind, height, lift) {
-        inside = places_where(eyes, thing, eye => is_inside(eye, thing))
-        if not inside.is_empty() { verdict.is_in_the_way = true }
-        verdict.near += inside
-        verdict.near += places_where(eyes, thing, eye => thing.any(piece => {
-          is_by(eye, [piece.a, piece.b, piece.c]) and is_within_10_cm(eye, piece)
-        }))
-      }
-
-      (described, verdict)
-    })
+    if both.any(moved => not on_the_map(moved, bare.road).near.is_empty()) { continue }
+    return both.map(moved => (moved.added_to(bare), in_the_lanes(moved, bare, land, eyes)))
   }
-}
-
-// The triangles of what stands at each of the places.
-fn things_at(
-  route: Road,
-  land: Ground,
-  places: [F64],
-  offset: F64,
-  kind: Reacher,
-  height: F64,
-  lift: F64,
-) -> List<List<Triangle>> {
-  places.map(at => {
-    stance = Stance { foot: land.under(route.spot(at).beside(offset)), ahead: route.spot(at).ahead }
-    raised = Stance { ..stance, foot: stance.foot + vec3(0.0, 0.0, lift) }
-    match kind {
-      :pine => models.tree(stance, :pine, height, 0)
-      :maple => models.tree(stance, :maple, height, 0)
-      :lobster | :post => models.post(stance, lift, height) + models.lobster(raised, height)
-    }
-  })
 }
