@@ -227,17 +227,13 @@ test "between two parts, the land only goes from one's height to the other's" (s
 
 // Points all over the asphalt as it's drawn. The gravel shoulders run into the land on purpose.
 fn on_the_asphalt(route: Road) -> List<Point> {
-  pavement.surface(route)
-    .chunks(14)
-    .list()
-    .flat_map(section => copy section[2..12])
-    .flat_map(piece => [
-      piece.a,
-      piece.b,
-      piece.c,
-      piece.a.mix(piece.c, 0.5),
-      piece.b.mix(piece.c, 0.3),
-    ])
+  pavement.paved_part(route).flat_map(piece => [
+    piece.a,
+    piece.b,
+    piece.c,
+    piece.a.mix(piece.c, 0.5),
+    piece.b.mix(piece.c, 0.3),
+  ])
 }
 
 test "the foot of the steepest climb isn't under the land" {

@@ -1,18 +1,28 @@
-// The road's surface, and the gravel driveway at the turnoff.
+// The road's surface.
 import shading { Rgb, srgb }
 import vectors { vec3 }
 import ./canvas { Surface }
-import ./ground { Ground }
 import ./mesh { Point, Triangle }
 import ./road { Road, Spot }
-import ./scene { Turnoff }
 
 const asphalt = srgb(0x55575c)
-const gravel = srgb(0xb3a78c)
+pub const gravel = srgb(0xb3a78c)
 const white_paint = srgb(0xeeeee6)
 const yellow_paint = srgb(0xf2c230)
 
-// Markings are strips of their own, and not a layer on top, so no two surfaces are equally near.
+// The strips that run along the road, from left to right. Markings are strips of their own, and not
+// a layer on top, so no two surfaces are equally near. The center line is dashed.
+table Strip      | color: Rgb   | is_paved: Bool {
+  left_shoulder  | gravel       | false
+  left_line      | white_paint  | true
+  left_lane      | asphalt      | true
+  center_line    | yellow_paint | true
+  right_lane     | asphalt      | true
+  right_line     | white_paint  | true
+  right_shoulder | gravel       | false
+}
+
+// The left edge of each strip, and then the right edge of the last.
 fn cross_section(spot: Spot, width: F64) -> [Point; 8] {
   edge = width / 2
   into_ground = vec3(0.0, 0.0, -0.3)
@@ -28,20 +38,18 @@ fn cross_section(spot: Spot, width: F64) -> [Point; 8] {
   ]
 }
 
-// The strips of the cross section from `first` up to `end`, all along the road.
-fn strips(route: Road, first: Size, end: Size) -> List<Triangle> {
+fn triangles_of(strips: [Strip], route: Road) -> List<Triangle> {
   claim mesh.is_scenery(result)
 
   sections = route.spots(3).map(spot => cross_section(spot, route.width))
   var triangles = List<Triangle>()
   for index in 1..sections.size {
     (near, far) = (sections[index - 1], sections[index])
-    center = if index % 3 == 0 { yellow_paint } else { asphalt }
-    colors: [Rgb; 7] = [gravel, white_paint, asphalt, center, asphalt, white_paint, gravel]
-    for strip in first..end {
-      triangles += mesh.quad(near[strip], near[strip + 1], far[strip + 1], far[strip], Surface {
-        color: colors[strip],
-      })
+    for strip in strips {
+      is_between_dashes = strip is :center_line and index % 3 != 0
+      color = if is_between_dashes { asphalt } else { strip.color }
+      (left, right) = (Int(strip), Int(strip) + 1)
+      triangles += mesh.quad(near[left], near[right], far[right], far[left], Surface { color })
     }
   }
 
@@ -51,30 +59,10 @@ fn strips(route: Road, first: Size, end: Size) -> List<Triangle> {
 pub fn surface(route: Road) -> List<Triangle> {
   claim mesh.is_scenery(result)
 
-  strips(route, 0, 7)
+  triangles_of(Strip.all, route)
 }
 
 // The surface without its gravel shoulders, which run into the land.
-pub fn paved_part(route: Road) -> List<Triangle> { strips(route, 1, 6) }
-
-// It lies on the ground, and flares where it meets the road.
-pub fn driveway(route: Road, land: Ground, turnoff: Turnoff) -> List<Triangle> {
-  claim mesh.is_scenery(result)
-
-  spot = route.spot(turnoff.at)
-  side = turnoff.side.sign
-  edges = List.filled_by(16, meters => {
-    middle = spot.beside(side * (route.width / 2 + F64(meters)))
-    half = Point.of(spot.ahead, 0) * (side * (3 + 5 / F64(meters + 1)))
-    above = vec3(0.0, 0.0, 0.08)
-    (land.under(middle - half) + above, land.under(middle + half) + above)
-  })
-
-  var triangles = List<Triangle>()
-  for index in 1..edges.size {
-    (inner, outer) = (edges[index - 1], edges[index])
-    triangles += mesh.quad(inner.0, outer.0, outer.1, inner.1, Surface { color: gravel })
-  }
-
-  triangles
+pub fn paved_part(route: Road) -> List<Triangle> {
+  triangles_of(Strip.all.filter(strip => strip.is_paved), route)
 }

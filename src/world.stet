@@ -2,6 +2,7 @@
 import shading
 import ./camera { Camera }
 import ./canvas { Canvas, Shape, Window }
+import ./driveway
 import ./ground { Ground }
 import ./mesh { Cluster, Point, Triangle }
 import ./models { Stance }
@@ -95,7 +96,7 @@ pub fn World.new(described: Scene) -> World {
   land = Ground(route, described.hills)
   var scenery = mesh.clusters(land.triangles())
   scenery += mesh.clusters(pavement.surface(route))
-  scenery += mesh.clusters(pavement.driveway(route, land, described.turnoff))
+  scenery += mesh.clusters(driveway.surface(route, land, described.turnoff))
   barns_start = scenery.size
   for barn in described.barns {
     scenery += mesh.clusters(models.barn(stance_at(route, land, barn.at, barn.offset), barn))
