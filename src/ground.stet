@@ -4,16 +4,27 @@ import math { pi }
 import shading { srgb }
 import vectors { vec2 }
 import ./canvas { Surface }
-import ./mesh { Face, Point, Triangle }
+import ./mesh { Face, MapPoint, Point, Triangle }
 import ./pavement
 import ./road { Road, Spot }
 import ./scene { Hill }
+import ./switchback
 
-type MapPoint = vectors.Vec2<F64>
+// The road is sampled at spots that are no further apart than this.
+const spot_step = 4.0
 
-// The longest side of a triangle beside the road. The verge is as wide, so that no triangle that
-// lies under the road has a corner up on a bank.
-const finest = 4.0
+// The spot that's nearest to a place has to have a say in its height.
+claim spot_step <= switchback.least_gap
+
+// The level land beside each edge of the road.
+const verge_width = 4.0
+
+// The longest side of a triangle beside the road.
+const finest_side = 4.0
+
+// No triangle that lies under the road may have a corner up on a bank, and no steep one between two
+// parts of the road may be drawn across a verge.
+claim finest_side <= verge_width and finest_side <= switchback.shelf_width
 
 // How fast triangles grow with distance. Above 0.8, neighbors could split unevenly and leave
 // cracks.
@@ -21,16 +32,6 @@ const coarsening = 0.2
 
 const roadbed_depth = 0.15
 const least_roadbed_depth = 0.01
-const bank_slope = 0.7
-
-// Two spots are on different parts of the road if the drive between them is over this many times as
-// long as the way across. That takes a turn of over 120 degrees.
-const detour = 2.0
-
-// The upper of two parts has the land only where it's nearer by this much. If one ran right above
-// the other, rounding would otherwise choose between them.
-const head_start = 0.5
-
 data Mound { center: MapPoint, height: F64, radius: F64 }
 
 fn Mound.height_at(self, place: MapPoint) -> F64 {
@@ -56,22 +57,6 @@ fn key_of(place: MapPoint) -> CornerKey { (place.x.bits(), place.y.bits()) }
 
 fn Ground.dent_at(self, place: MapPoint) -> F64 { @dents.get(key_of(place)) else 0 }
 
-// A gap is infinite if the road never doubles back on that spot. It's at least `finest`, even at a
-// crossing, so that the spot that's nearest to a place always has a say in its height.
-fn gaps_of(spots: [Spot], length: F64) -> List<F64> {
-  step = length / F64(spots.size - 1)
-  List.filled_by(spots.size, index => {
-    var nearest = F64.infinity()
-    for other_index, other in spots {
-      squared = (other.position - spots[index].position).xy().length_squared()
-      drive = step * F64(other_index - index)
-      if squared < nearest and detour * detour * squared < drive * drive { nearest = squared }
-    }
-
-    max(nearest.sqrt(), finest)
-  })
-}
-
 pub fn Ground.new(route: Road, hills: [Hill]) -> Ground {
   mounds = hills.map(hill => Mound {
     center: route.spot(hill.at).beside(hill.offset).xy(),
@@ -79,12 +64,12 @@ pub fn Ground.new(route: Road, hills: [Hill]) -> Ground {
     radius: hill.radius,
   })
 
-  spots = route.spots(finest)
+  spots = route.spots(spot_step)
   undented = Ground {
-    gaps: gaps_of(spots, route.length),
+    gaps: switchback.gaps_of(spots, route.length),
     spots,
     length: route.length,
-    verge: route.width / 2 + finest,
+    verge: route.width / 2 + verge_width,
     mounds,
   }
 
@@ -103,15 +88,7 @@ fn Ground.base_height(self, place: MapPoint, to_road: F64) -> F64 {
   for index, spot in @spots {
     away = place - spot.position.xy()
     squared = 1 + away.length_squared()
-    var weight = 1 / (squared * squared * squared)
-
-    // A spot that's behind another part of the road is farther than that part by at least its gap.
-    // It fades out over the second half of that, and so has no say on the other part's far side.
-    fades_from = to_road + @gaps[index] / 2
-    if away.length_squared() > fades_from * fades_from {
-      weight *= max(1 - (away.length() - fades_from) / (@gaps[index] / 2), 0)
-    }
-
+    weight = 1 / (squared * squared * squared) * switchback.say_of(away, @gaps[index], to_road)
     heights += weight * spot.position.z
     indexes += weight * F64(index)
     aheads += weight * away.dot(spot.ahead)
@@ -128,23 +105,6 @@ fn Ground.base_height(self, place: MapPoint, to_road: F64) -> F64 {
   height + share * (end.position.z - height)
 }
 
-// The road's closest point each time that it comes toward `place` and leaves again, nearest first.
-fn Ground.passes(self, place: MapPoint) -> List<Point> {
-  var found = List<Point>(), previous = @spots[0].position, was_ahead = 0.0
-  for index, spot in @spots {
-    ahead = (place - spot.position.xy()).dot(spot.ahead)
-    if ahead < 0 and was_ahead >= 0 {
-      found.push(previous.mix(spot.position, was_ahead / (was_ahead - ahead)))
-    }
-
-    if ahead >= 0 and index == @spots.size - 1 { found.push(spot.position) }
-    previous = spot.position
-    was_ahead = ahead
-  }
-
-  found.sorted_by(closest => (place - closest.xy()).length_squared())
-}
-
 // How far the road cuts into the mound, on the way from each of its passes to `place`.
 fn Ground.depth_of_cut(self, mound: Mound, passes: [Point], place: MapPoint) -> F64 {
   var deepest = 0.0
@@ -157,55 +117,10 @@ fn Ground.depth_of_cut(self, mound: Mound, passes: [Point], place: MapPoint) -> 
   deepest
 }
 
-// How far `place` is on the way from the lower pass to the upper, from 0 to 1. The way starts and
-// ends a triangle's width outside their verges, so that a steep one isn't drawn across a verge. If
-// that leaves no room, the lower pass has its width, and the upper may be a bridge.
-fn Ground.share_of_climb(self, lower: Point, upper: Point, place: MapPoint) -> F64 {
-  shelf = @verge + finest
-  run = max((upper - lower).xy().length() - 2 * shelf, 0)
-  from_lower = (place - lower.xy()).length() - shelf
-  from_upper = max((place - upper.xy()).length() - shelf, 0)
-  climbed = (run + from_lower - from_upper - head_start) / 2
-  if climbed <= 0 { 0 } else if climbed >= run { 1 } else { climbed / run }
-}
-
-// How far two passes' banks give way to each other, which is not at all if one bank can join their
-// verges. Otherwise it's twice what that bank would fall short by. Once would do, but then the land
-// would drop away at the very edge of a verge, and hide the foot of what stands beside it.
-fn Ground.give_between(self, lower: Point, upper: Point) -> F64 {
-  run = max((upper - lower).xy().length() - 2 * @verge, 0)
-  2 * max(upper.z - lower.z - run * bank_slope, 0)
-}
-
-// The lowest and the highest that the land may be, if a bank is to join it to every pass. A bank
-// holds at its own pass's verge, and gives way on the way to another's.
-fn Ground.limits(self, passes: [Point], place: MapPoint) -> (F64, F64) {
-  var floor = -F64.infinity(), ceiling = F64.infinity()
-  for closest in passes {
-    slack = max((place - closest.xy()).length() - @verge, 0) * bank_slope
-    if closest.z - slack <= floor and closest.z + slack >= ceiling { continue }  // This saves time.
-
-    var down = 0.0, up = 0.0
-    for other in passes {
-      if other.z < closest.z {
-        descended = 1 - @share_of_climb(other, closest, place)
-        down = max(down, descended * @give_between(other, closest))
-      } else {
-        up = max(up, @share_of_climb(closest, other, place) * @give_between(closest, other))
-      }
-    }
-
-    floor = max(floor, closest.z - slack - down)
-    ceiling = min(ceiling, closest.z + slack + up)
-  }
-
-  (floor, ceiling)
-}
-
 // Under a bridge, the lower part's ceiling wins, so that neither part is buried.
 fn Ground.corner_at(self, place: MapPoint) -> Point {
-  passes = @passes(place)
-  (floor, ceiling) = @limits(passes, place)
+  passes = switchback.passes_of(place, @spots)
+  (floor, ceiling) = switchback.limits(passes, place, @verge)
   bare = min(max(@base_height(place, (place - passes[0].xy()).length()), floor), ceiling)
   var height = bare
   for mound in @mounds {
@@ -226,7 +141,7 @@ fn Ground.has_spot_within(self, reach: F64, place: MapPoint) -> Bool {
   while index < @spots.size {
     to_go = (place - @spots[index].position.xy()).length() - reach
     if to_go < 0 { return true }
-    index += 1 + ((to_go / finest).floor().to_int() else panic("the land is finite"))
+    index += 1 + ((to_go / spot_step).floor().to_int() else panic("the land is finite"))
   }
 
   false
@@ -234,7 +149,7 @@ fn Ground.has_spot_within(self, reach: F64, place: MapPoint) -> Bool {
 
 // Whether a triangle's side is longer than it may be here.
 fn Ground.is_too_long(self, side: F64, place: MapPoint) -> Bool {
-  (side > finest and @has_spot_within(@verge + (side - finest) / coarsening, place))
+  (side > finest_side and @has_spot_within(@verge + (side - finest_side) / coarsening, place))
     or @mounds.any(mound => {
       outside = max((place - mound.center).length() - mound.radius, 0)
       side > mound.radius / 8 + coarsening * outside

@@ -215,7 +215,7 @@ test "between two parts, the land only goes from one's height to the other's" (s
   route = Road(zigzag(edit rng, rng.between(2, 4), 180))
   land = Ground(route, [])
   from = route.spot(between(edit rng, 10, 150)).position
-  to = land.passes(from.xy())[1]
+  to = switchback.passes_of(from.xy(), land.spots)[1]
   var highest = 0.0
   for step in 0..=40 {
     point = from.mix(to, F64(step) / 40)

@@ -5,6 +5,7 @@ import vectors { vec3 }
 import ./canvas { Surface }
 
 pub type Point = vectors.Vec3<F64>
+pub type MapPoint = vectors.Vec2<F64>
 
 pub data Triangle { a: Point, b: Point, c: Point, surface: Surface }
 
