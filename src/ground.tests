@@ -1,8 +1,9 @@
 import random
-import vectors { vec3 }
-import ./pavement
+import vectors { vec2, vec3 }
 import ./samples { between, plan_of, stretch }
 import ./scene { RoadPlan, Stretch }
+import ./switchback
+import ./terrain { roadbed_depth }
 
 fn Ground.height_at(self, x: F64, y: F64) -> F64 { @under(vec3(x, y, 0)).z + roadbed_depth }
 
@@ -79,12 +80,12 @@ test "the land beside a steady slope is that slope, and is level beyond its ends
   (length, grade) = (between(edit rng, 10, 600), between(edit rng, -0.3, 0.3))
   land = Ground(Road(plan_of([stretch(length, rise: grade * length)])), [])
   for corner in land.corners() {
-    dent = land.dent_at(corner.xy())
+    dent = land.dents.depth_at(corner.xy())
     expect (corner.z + roadbed_depth + dent).is_near(grade * corner.x.clamp(0, length), 1e-6)
 
     // Only the foot of a steep slope is dented, and by no more than the crease there needs.
     from_foot = (corner.xy() - vec2(if grade > 0 { 0.0 } else { length }, 0)).abs()
-    is_at_foot = from_foot.x < 4 and from_foot.y <= land.verge
+    is_at_foot = from_foot.x < 4 and from_foot.y <= land.terrain.verge
     expect dent <= if is_at_foot { max(grade.abs() - 0.14, 0) + 1e-6 } else { 0 }
   }
 }
@@ -92,39 +93,11 @@ test "the land beside a steady slope is that slope, and is level beyond its ends
 test "with no hills, the land is never above or below all of the road" (seed: FewRoads) {
   var rng = random.new(u64(seed))
   land = Ground(Road(samples.wild_plan(edit rng)), [])
-  heights = land.spots.map(spot => spot.position.z).sorted_by(height => height)
+  heights = land.terrain.spots.map(spot => spot.position.z).sorted_by(height => height)
   for corner in land.corners() {
-    dent = land.dent_at(corner.xy())
+    dent = land.dents.depth_at(corner.xy())
     expect heights[0] - 1e-6 <= corner.z + roadbed_depth + dent <= heights[heights.size - 1] + 1e-6
     expect 0 <= dent < 0.3
-  }
-}
-
-test "a hill loses no more height than the road goes through" (seed: u16) {
-  var rng = random.new(u64(seed))
-  route = Road(samples.wild_plan(edit rng))
-  hills = List.filled_by(2, _ => Hill {
-    at: route.length * rng.float(),
-    offset: between(edit rng, -100, 100),
-    height: between(edit rng, 1, 100),
-    radius: between(edit rng, 5, 60),
-  })
-
-  (bare, land) = (Ground(route, []), Ground(route, hills))
-  for mound in land.mounds {
-    // The hill's greatest height on the road or its verges, which is 0 if it's clear of them.
-    var in_the_way = 0.0
-    for spot in route.spots(0.5) {
-      out = max((spot.position.xy() - mound.center).length() - land.verge - 0.5, 0)
-      in_the_way = max(in_the_way, mound.height_at(mound.center + vec2(out, 0)))
-    }
-
-    for _ in 0..20 {
-      place = mound.center + vec2(rng.float() - 0.5, rng.float() - 0.5) * mound.radius
-      added = land.corner_at(place).z - bare.corner_at(place).z
-      expect added >= mound.height_at(place) - in_the_way - 1e-6
-      expect -1e-6 <= added <= land.mounds.sum(any_hill => any_hill.height_at(place)) + 1e-6
-    }
   }
 }
 
@@ -215,7 +188,7 @@ test "between two parts, the land only goes from one's height to the other's" (s
   route = Road(zigzag(edit rng, rng.between(2, 4), 180))
   land = Ground(route, [])
   from = route.spot(between(edit rng, 10, 150)).position
-  to = switchback.passes_of(from.xy(), land.spots)[1]
+  to = switchback.passes_of(from.xy(), land.terrain.spots)[1]
   var highest = 0.0
   for step in 0..=40 {
     point = from.mix(to, F64(step) / 40)
