@@ -108,8 +108,7 @@ fn best_first(made: [Plan]) -> List<Plan> {
   }
 
   scores = made.map(plan => plan.finding.score())
-  ranking.rank_after_cutting(scores, made.map(plan => plan.chosen().trees))
-    .map(index => made[index])
+  ranking.rank(scores, made.map(plan => plan.chosen().trees)).map(index => made[index])
 }
 
 // Returns a plan for each site that cuts at most `budget` trees, with the best site's first.

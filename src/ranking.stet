@@ -21,9 +21,11 @@ pub spec fn beats(one: Score, other: Score) -> Bool {
   lead > 0 or (lead == 0 and one.outbound + one.inbound > other.outbound + other.inbound)
 }
 
-// Returns the positions in `scores`, best first. Sites that tie in both directions keep their
-// order.
-pub fn rank(scores: [Score]) -> List<Int> {
+// Returns the positions in `scores`, best first. Of sites that tie in both directions, the one with
+// fewer trees cut goes first, and otherwise they keep their order.
+pub fn rank(scores: [Score], trees_cut: [Size]) -> List<Int> {
+  require trees_cut.size == scores.size
+
   // Every site is ranked exactly once.
   claim is_permutation(result, range_list(0, scores.size))
   claim every site in result { 0 <= site < scores.size }
@@ -33,21 +35,7 @@ pub fn rank(scores: [Score]) -> List<Int> {
     scores[result[higher]].warning() >= scores[result[lower]].warning()
   }
 
-  // A site is only above another if it beats it, or ties with it and comes first in the scene.
-  claim every lower in 0..result.size, higher in 0..lower {
-    (above, below) = (result[higher], result[lower])
-    beats(scores[above], scores[below])
-      or (above < below and not beats(scores[below], scores[above]))
-  }
-
-  List.filled_by(scores.size, site => site).sorted_by(site => scores[site].sort_key())
-}
-
-// The same, but of two sites that tie in both directions, the one with fewer trees cut goes first.
-pub fn rank_after_cutting(scores: [Score], trees_cut: [Size]) -> List<Int> {
-  require trees_cut.size == scores.size
-  claim is_permutation(result, range_list(0, scores.size))
-  claim every site in result { 0 <= site < scores.size }
+  // A site is only above another if it beats it, or ties with it and wins the tie.
   claim every lower in 0..result.size, higher in 0..lower {
     (above, below) = (result[higher], result[lower])
     beats(scores[above], scores[below])

@@ -156,7 +156,8 @@ pub fn run(described: Scene, built: World) -> List<Finding> {
   }
 
   findings = described.sites.map(site => try_site(site, described, built))
-  ranking.rank(findings.map(finding => finding.score())).map(index => findings[index])
+  nothing_cut: List<Size> = List.filled(findings.size, 0)
+  ranking.rank(findings.map(finding => finding.score()), nothing_cut).map(index => findings[index])
 }
 
 // Take two scenes that differ only in their lists of sites. They build the same world, and a site
