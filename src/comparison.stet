@@ -1,5 +1,5 @@
 // Finds the warning that each site would give with a smaller or a bigger lobster.
-import ./plans { Plan }
+import ./results { Outcome }
 import ./scene { Extent, Landmark, Scene, Site }
 import ./survey { Finding }
 import ./world { Statue, World }
@@ -76,34 +76,18 @@ fn row_for(finding: Finding, heights: [Extent], described: Scene, standing: Worl
   }
 }
 
-pub fn make(heights: [Extent], findings: [Finding], described: Scene, built: World) -> Comparison {
-  proved require every finding in findings { finding.is_measured_in(built, described) }
-  claim identical(result.heights, heights) and result.rows.size == findings.size
-  claim every rank, finding in findings {
-    result.rows[rank].is_for(finding, heights, described, built)
+// A site's plan is carried out at every height, though another plan might suit that one better.
+pub fn make(heights: [Extent], ranked: [Outcome], described: Scene, built: World) -> Comparison {
+  proved require every outcome in ranked { outcome.is_measured_in(built, described) }
+  claim identical(result.heights, heights) and result.rows.size == ranked.size
+  claim every rank, outcome in ranked {
+    result.rows[rank].is_for(outcome.finding, heights, described, outcome.standing_in(built))
   }
 
-  rows = findings.map(finding => row_for(finding, heights, described, built))
-  Comparison { heights, rows }
-}
+  rows = ranked.map(outcome => {
+    row_for(outcome.finding, heights, described, outcome.cleared(built) else built)
+  })
 
-// Each site's plan is carried out at every height, though another plan might suit that one better.
-pub fn make_after_cutting(
-  heights: [Extent],
-  made: [Plan],
-  described: Scene,
-  built: World,
-) -> Comparison {
-  proved require every plan in made {
-    plan.finding.is_measured_in(built.without(plan.entries()), described)
-  }
-
-  claim identical(result.heights, heights) and result.rows.size == made.size
-  claim every rank, plan in made {
-    result.rows[rank].is_for(plan.finding, heights, described, built.without(plan.entries()))
-  }
-
-  rows = made.map(plan => row_for(plan.finding, heights, described, built.without(plan.entries())))
   Comparison { heights, rows }
 }
 

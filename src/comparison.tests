@@ -1,4 +1,6 @@
+import big { Nat }
 import random
+import ./plans
 import ./samples { between, found_by_hand, wooded_scene }
 
 // The warning that the owner gets by typing the height into the scene, and deleting these entries.
@@ -20,7 +22,7 @@ test "each figure is the warning of a scene with that height, in whichever direc
     described = wooded_scene(edit rng)
     built = World(described)
     (heights, findings) = (some_heights(edit rng, described), survey.run(described, built))
-    compared = make(heights, findings, described, built)
+    compared = make(heights, results.find(described, built, none).ranked, described, built)
     expect compared.heights == heights
     expect compared.rows == findings.map(finding => Row {
       site: finding.site,
@@ -45,7 +47,8 @@ test "each site's own plan is carried out at every height" {
     described = wooded_scene(edit rng)
     built = World(described)
     (heights, made) = (some_heights(edit rng, described), plans.make(described, built, 3))
-    compared = make_after_cutting(heights, made, described, built)
+    compared =
+      make(heights, results.find(described, built, Nat.from_u64(3)).ranked, described, built)
     expect compared.heights == heights
     expect compared.rows == made.map(plan => Row {
       site: plan.finding.site,

@@ -14,6 +14,7 @@ import ./frames
 import ./heights { Heights }
 import ./plans
 import ./report
+import ./results
 import ./scene { InvalidScene, Scene, Site }
 import ./survey { Finding, Trip }
 import ./world { World }
@@ -48,71 +49,46 @@ claim never uses files except [
   save_tables,
 ]
 
-// Every frame that's drawn is of the site that ranks first, on one of that site's own trips. If it
-// has a plan, just that plan's trees are gone.
-claim before save_frame(_, trip, site, described, built, _) {
-  (any survey.run(surveyed, world_used) returned findings {
-    identical(surveyed, described)
-      and identical(world_used, built)
-      and findings.size > 0
-      and findings[0].has(site, trip)
-  })
-    or any plans.make(surveyed, uncut, _) returned made {
-      identical(surveyed, described)
-        and made.size > 0
-        and identical(built, uncut.without(made[0].entries()))
-        and made[0].finding.has(site, trip)
+// All that's printed or saved comes from one function's results, with or without --cut.
+claim never uses survey.run except [results.find]
+claim never uses plans.make except [results.find]
+
+// They're of the scene that was read, in the world that was built from it.
+claim before results.find(described, built, _) {
+  last read_scene returned parsed
+    and identical(parsed, described)
+    and identical(built, World(described))
+}
+
+// No answer comes from a scene with something in the way, even a tree that could be cut.
+claim before results.find(described, built, _) {
+  clearance.check_road(described) returned _ and clearance.check_lanes(described, built) returned _
+}
+
+// So such a scene changes no folder, and prints no table.
+claim before io.make_folders(_, _) { results.find returned _ }
+claim before clear_earlier_run(_, _) { results.find returned _ }
+claim before io.write_stdout(_) { results.find returned _ }
+
+// A comparison has the results' sites, in their order and their world. A lobster of each of its
+// heights has been tried against the lanes.
+claim before comparison.make(columns, ranked, described, built) {
+  clearance.check_heights(columns, described, built) returned _
+    and any results.find(surveyed, uncut, _) returned found {
+      identical(found.ranked, ranked) and identical(surveyed, described) and identical(uncut, built)
     }
 }
 
-// The survey is of the scene that was read, in the world that was built from it.
-claim before survey.run(described, built) {
-  last read_scene returned parsed
-    and identical(parsed, described)
-    and identical(built, World(described))
-}
-
-// No answer comes from a scene with something in the way, and such a scene changes no folder.
-claim before survey.run(described, built) {
-  clearance.check_road(described) returned _ and clearance.check_lanes(described, built) returned _
-}
-
-// The same goes for the plans, so a tree in the way is refused even if it could be cut.
-claim before plans.make(described, built, _) {
-  last read_scene returned parsed
-    and identical(parsed, described)
-    and identical(built, World(described))
-}
-
-claim before plans.make(described, built, _) {
-  clearance.check_road(described) returned _ and clearance.check_lanes(described, built) returned _
-}
-
-// And for a lobster of each height that's compared.
-claim before comparison.make(columns, _, described, built) {
-  clearance.check_heights(columns, described, built) returned _
-}
-
-claim before comparison.make_after_cutting(columns, _, described, built) {
-  clearance.check_heights(columns, described, built) returned _
-}
-
-// A comparison has the sites in the order of the survey or the plans, and is in the same world.
-claim before comparison.make(_, findings, described, built) {
-  any survey.run(surveyed, world_used) returned ranked {
-    identical(ranked, findings) and identical(surveyed, described) and identical(world_used, built)
+// Every frame that's drawn is of the site that ranks first, on one of that site's own trips. If it
+// has a plan, just that plan's trees are gone.
+claim before save_frame(_, trip, site, described, standing, _) {
+  any results.find(surveyed, built, _) returned found {
+    identical(surveyed, described)
+      and found.ranked.size > 0
+      and identical(standing, found.ranked[0].standing_in(built))
+      and found.ranked[0].finding.has(site, trip)
   }
 }
-
-claim before comparison.make_after_cutting(_, made, described, built) {
-  any plans.make(surveyed, uncut, _) returned ranked {
-    identical(ranked, made) and identical(surveyed, described) and identical(uncut, built)
-  }
-}
-
-claim before io.make_folders(_, _) { survey.run returned _ or plans.make returned _ }
-claim before clear_earlier_run(_, _) { survey.run returned _ or plans.make returned _ }
-claim before io.write_stdout(_) { survey.run returned _ or plans.make returned _ }
 
 fn path_in(out: Path, name: Str) -> Path { "{out}/{name}" }
 
@@ -187,30 +163,21 @@ fn save_tables(tables: Str, out: Path) {
   io.save(path_in(out, table_name), tables)
 }
 
-// The tables that are saved are the survey's or the plans', followed by any comparison that was
-// made. They come after all the frames.
+// The tables that are saved are the results', followed by any comparison that was made. They come
+// after all the frames.
 claim before save_tables(tables, _) {
   save_frames returned _ and any report.with_heights(_, _, _) returned written { tables == written }
 }
 
 claim before report.with_heights(others, _, rate) {
-  (any survey.run(described, _) returned findings {
-    others == report.tables(findings, described) and rate == described.view.frames_per_second
-  })
-    or any plans.make(described, _, _) returned made {
-      any report.tables_after_cutting(listed, reported, _) returned written {
-        identical(listed, made)
-          and identical(reported, described)
-          and others == written
-          and rate == described.view.frames_per_second
-      }
-    }
+  any results.find(described, _, _) returned found {
+    others == report.tables(found, described) and rate == described.view.frames_per_second
+  }
 }
 
 claim before report.with_heights(_, compared, _) {
   if compared is some(shown) {
-    (any comparison.make(_, _, _, _) returned made { identical(made, shown) })
-      or any comparison.make_after_cutting(_, _, _, _) returned made { identical(made, shown) }
+    any comparison.make(_, _, _, _) returned made { identical(made, shown) }
   }
 }
 
@@ -228,16 +195,8 @@ fn publish(tables: Str, best: Finding, described: Scene, built: World, options: 
   io.write_stdout(tables)
 }
 
-// No scene has more trees than a Size can count, so a larger number allows just the same choices.
-fn budget_of(most_trees: Nat) -> Size {
-  most_trees.decimal().parse_size_clamped() else panic("a Nat is written in digits")
-}
-
 fn run(options: Options) {
-  claim if options.most_trees is none { plans.make never called } else { survey.run never called }
-  claim before plans.make(_, _, budget) {
-    options.most_trees is some(most_trees) and budget == budget_of(most_trees)
-  }
+  claim before results.find(_, _, most_trees) { identical(most_trees, options.most_trees) }
 
   // The heights are compared just if they're asked for, and no folder is changed until they pass.
   claim before clearance.check_heights(tried, checked, _) {
@@ -261,22 +220,13 @@ fn run(options: Options) {
   clearance.check_lanes(described, built)
   columns = options.heights.map(listed => listed.columns(described.landmark.height))
   if columns is some(tried) { clearance.check_heights(tried, described, built) }
+
+  found = results.find(described, built, options.most_trees)
+  compared = columns.map(tried => comparison.make(tried, found.ranked, described, built))
   rate = described.view.frames_per_second
-  match options.most_trees {
-    none => {
-      findings = survey.run(described, built)
-      compared = columns.map(tried => comparison.make(tried, findings, described, built))
-      tables = report.with_heights(report.tables(findings, described), compared, rate)
-      publish(tables, findings[0], described, built, options)
-    }
-    some(most_trees) => {
-      made = plans.make(described, built, budget_of(most_trees))
-      compared = columns.map(tried => comparison.make_after_cutting(tried, made, described, built))
-      others = report.tables_after_cutting(made, described, most_trees)
-      tables = report.with_heights(others, compared, rate)
-      publish(tables, made[0].finding, described, built.without(made[0].entries()), options)
-    }
-  }
+  tables = report.with_heights(report.tables(found, described), compared, rate)
+  best = found.ranked[0]
+  publish(tables, best.finding, described, best.cleared(built) else built, options)
 }
 
 // Prints the message on standard error, with any control characters escaped, and returns the code.

@@ -4,9 +4,10 @@ import unicode
 import ./causes { Cause }
 import ./comparison { Comparison }
 import ./plans { Plan }
+import ./results { Cutting, Outcome, Results }
 import ./scene { FrameRate, Scene }
 import ./sightings { Span }
-import ./survey { Finding, Trip }
+import ./survey { Trip }
 import ./woods
 
 // A number of frames in seconds, with enough places to tell one frame from the next.
@@ -18,9 +19,10 @@ fn is_noticed(frames: Size, described: Scene) -> Bool {
   F64(frames) / F64(described.view.frames_per_second) >= described.landmark.seconds_to_notice
 }
 
-fn ranking_table(findings: [Finding], described: Scene) -> Text {
+fn ranking_table(ranked: [Outcome], described: Scene) -> Text {
   var rows: List<List<Text>> = [["Rank", "Site", "Warning", "Outbound", "Inbound"]]
-  for index, finding in findings {
+  for index, outcome in ranked {
+    finding = outcome.finding
     score = finding.score()
     var row: List<Text> = ["{index + 1}", finding.site.name]
     for frames in [score.warning(), score.outbound, score.inbound] {
@@ -49,10 +51,11 @@ fn verdict(span: Span, trip: Trip, described: Scene) -> Text {
   words
 }
 
-fn sightings_table(findings: [Finding], described: Scene) -> Text {
+fn sightings_table(ranked: [Outcome], described: Scene) -> Text {
   rate = described.view.frames_per_second
   var rows: List<List<Text>> = [["Site", "Direction", "Appears", "Vanishes", "Lasts"]]
-  for finding in findings {
+  for outcome in ranked {
+    finding = outcome.finding
     for trip in [finding.outbound, finding.inbound] {
       names: List<Text> = [finding.site.name, trip.drive.direction.name]
       spans = trip.sightings_in_time() + trip.late_sightings()
@@ -112,24 +115,28 @@ fn heights_table(compared: Comparison, rate: FrameRate) -> Text {
   unicode.format_table(rows, [:left] + List.filled(compared.heights.size, unicode.Align.right))
 }
 
-// `condition` ends the first heading.
-pub fn tables(findings: [Finding], described: Scene, condition: Str = "") -> Text {
-  required = described.landmark.required_pixels.with_noun("pixel", "pixels")
-  "Longest unbroken sighting of at least {required} before the turnoff{condition}\n\n"
-    + ranking_table(findings, described)
-    + "\nEvery sighting, in seconds before the turnoff\n\n"
-    + sightings_table(findings, described)
+// The words that end the first heading.
+fn condition_of(cutting: Cutting) -> Text {
+  noun = if cutting.most_trees == Nat.from_u64(1) { "tree" } else { "trees" }
+  ", with up to {cutting.most_trees.decimal().with_commas()} {noun} cut"
 }
 
-pub fn tables_after_cutting(made: [Plan], described: Scene, most_trees: Nat) -> Text {
-  noun = if most_trees == Nat.from_u64(1) { "tree" } else { "trees" }
-  condition = ", with up to {most_trees.decimal().with_commas()} {noun} cut"
+// The two tables that every run has, and the two that --cut adds.
+pub fn tables(found: Results, described: Scene) -> Text {
+  required = described.landmark.required_pixels.with_noun("pixel", "pixels")
+  condition = found.cutting.map(cutting => condition_of(cutting)) else ""
+  first_two = "Longest unbroken sighting of at least {required} before the turnoff{condition}\n\n"
+    + ranking_table(found.ranked, described)
+    + "\nEvery sighting, in seconds before the turnoff\n\n"
+    + sightings_table(found.ranked, described)
+
+  cutting = found.cutting else return first_two
   rate = described.view.frames_per_second
-  tables(made.map(plan => plan.finding), described, condition)
+  first_two
     + "\nTrees to cut\n\n"
-    + steps_table(made, rate)
+    + steps_table(cutting.plans, rate)
     + "\nWhere the seconds before the turnoff go\n\n"
-    + causes_table(made, rate)
+    + causes_table(cutting.plans, rate)
 }
 
 // The other tables, and after them the comparison of heights if there is one.

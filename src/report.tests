@@ -1,12 +1,13 @@
 import ./samples { plan_of, scene_of, stretch, trip_of }
 import ./scene { Site, View }
+import ./survey { Finding }
 
 fn counts_of(marks: Str) -> List<Size> {
   marks.bytes.map(mark => if mark == '#' { 20 } else { 19 })
 }
 
 // Each character is a frame, and # is a sighting.
-fn finding(name: Str, outbound: Str, inbound: Str) -> Finding {
+fn finding_of(name: Str, outbound: Str, inbound: Str) -> Finding {
   Finding {
     site: Site { name, at: 0, offset: 9 },
     outbound: trip_of(counts_of(outbound), required: 20, turnoff: 10),
@@ -17,12 +18,13 @@ fn finding(name: Str, outbound: Str, inbound: Str) -> Finding {
 test "the tables show each site's warning, and what became of each sighting" {
   described = Scene { ..scene_of(plan_of([stretch(100)]), 50), view: View { frames_per_second: 2 } }
   findings: List<Finding> = [
-    finding("Knoll", ".####...####", "#####.###..."),
-    finding("Ditch", "......###...", "............"),
-    finding("Woods", "...........#", "............"),
+    finding_of("Knoll", ".####...####", "#####.###..."),
+    finding_of("Ditch", "......###...", "............"),
+    finding_of("Woods", "...........#", "............"),
   ]
 
-  expect tables(findings, described) == """
+  ranked = findings.map(finding => Outcome { finding, cut: none })
+  expect tables(Results { ranked, cutting: none }, described) == """
     Longest unbroken sighting of at least 20 pixels before the turnoff
 
     Rank  Site   Warning  Outbound  Inbound
