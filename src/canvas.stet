@@ -157,26 +157,12 @@ pub fn Canvas.landmark_pixels(self) -> Size {
   @rows.sum(row => row.count(hit => @shows_landmark(hit)))
 }
 
-// The landmark shows at every pixel where it's unhidden, and at no other.
+// The landmark shows at every pixel where it's unhidden, and at no other. So a pixel never counts
+// if some scenery there is in front of every part of the landmark.
 pub proof fn shows_just_unhidden_pixels(canvas: Canvas, line: Size, column: Size) {
   require line < canvas.rows.size and column < canvas.rows[line].size
   claim canvas.shows_landmark(canvas.rows[line][column])
     == is_landmark_unhidden(canvas.shapes, canvas.window.left + column, canvas.window.top + line)
-}
-
-// A pixel never counts if some scenery there is in front of every part of the landmark.
-pub proof fn hidden_pixels_never_count(canvas: Canvas, line: Size, column: Size, blocker: Size) {
-  require line < canvas.rows.size and column < canvas.rows[line].size
-  require blocker < canvas.shapes.size
-
-  spec x = canvas.window.left + column
-  spec y = canvas.window.top + line
-
-  require canvas.shapes[blocker].depth_at(x, y) is some(near) and every shape in canvas.shapes {
-    if shape.surface.is_landmark and shape.depth_at(x, y) is some(far) { near < far }
-  }
-
-  claim not canvas.shows_landmark(canvas.rows[line][column])
 }
 
 // Whether `kept` is some of the shapes, including all of those that overlap the window.

@@ -2,7 +2,7 @@
 import ./results { Outcome }
 import ./scene { Extent, Landmark, Scene, Site }
 import ./survey { Finding }
-import ./world { Statue, World }
+import ./world { World }
 
 // A site's warning at each of the heights, in frames.
 pub data Row { site: Site, warnings: List<Size> }
@@ -10,15 +10,6 @@ pub data Comparison { heights: List<Extent>, rows: List<Row> }
 
 fn with_height(height: Extent, described: Scene) -> Scene {
   Scene { ..described, landmark: Landmark { ..described.landmark, height } }
-}
-
-// Whether both trips are measured for this statue, with the scene's drives, view and required
-// pixels.
-spec fn is_found_for(found: Finding, statue: Statue, described: Scene, standing: World) -> Bool {
-  survey.is_measured(found.outbound, statue, :outbound, described, standing)
-    and survey.is_measured(found.inbound, statue, :inbound, described, standing)
-    and found.outbound.required == described.landmark.required_pixels
-    and found.inbound.required == described.landmark.required_pixels
 }
 
 // Whether it's the longer of the two directions' warnings, for a lobster of this height at the
@@ -33,7 +24,7 @@ spec fn is_warning(
   opaque
 
   any found: Finding {
-    is_found_for(found, standing.statue_at(site, height), described, standing)
+    found.is_measured_for(standing.statue_at(site, height), standing, described)
       and frames == survey.longest_sighting(found)
   }
 }
@@ -131,8 +122,8 @@ proof fn warnings_agree(
 
   spec statue = standing.statue_at(site, height)
   prove every here: Finding, there: Finding {
-    if is_found_for(here, statue, described, standing)
-        and is_found_for(there, statue, described, standing) {
+    if here.is_measured_for(statue, standing, described)
+        and there.is_measured_for(statue, standing, described) {
       survey.longest_sighting(here) == survey.longest_sighting(there)
     }
   } by {

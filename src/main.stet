@@ -141,9 +141,7 @@ fn save_frame(frame: Size, trip: Trip, site: Site, described: Scene, built: Worl
 }
 
 fn save_frames(best: Finding, described: Scene, built: World, options: Options) {
-  spec lobster = built.statue_at(best.site, described.landmark.height)
-  proved require survey.is_measured(best.outbound, lobster, :outbound, described, built)
-  proved require survey.is_measured(best.inbound, lobster, :inbound, described, built)
+  proved require best.is_measured_in(built, described)
 
   out = options.out.path()
   stride = options.stride else described.view.frames_per_second
@@ -182,9 +180,7 @@ claim before report.with_heights(_, compared, _) {
 }
 
 fn publish(tables: Str, best: Finding, described: Scene, built: World, options: Options) {
-  spec lobster = built.statue_at(best.site, described.landmark.height)
-  proved require survey.is_measured(best.outbound, lobster, :outbound, described, built)
-  proved require survey.is_measured(best.inbound, lobster, :inbound, described, built)
+  proved require best.is_measured_in(built, described)
 
   out = options.out.path()
   io.make_folders(out)

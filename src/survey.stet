@@ -78,15 +78,20 @@ pub spec fn is_measured(
     }
 }
 
-// Whether both trips are measured for a lobster at the finding's own site.
-pub spec fn Finding.is_measured_in(self, built: World, described: Scene) -> Bool {
-  opaque
-
-  statue = built.statue_at(@site, described.landmark.height)
+// Whether both trips are measured for this statue, with the scene's drives, view and required
+// pixels.
+pub spec fn Finding.is_measured_for(self, statue: Statue, built: World, described: Scene) -> Bool {
   is_measured(@outbound, statue, :outbound, described, built)
     and is_measured(@inbound, statue, :inbound, described, built)
     and @outbound.required == described.landmark.required_pixels
     and @inbound.required == described.landmark.required_pixels
+}
+
+// The same, for the scene's own lobster at the finding's own site.
+pub spec fn Finding.is_measured_in(self, built: World, described: Scene) -> Bool {
+  opaque
+
+  @is_measured_for(built.statue_at(@site, described.landmark.height), built, described)
 }
 
 fn drive_past(statue: Statue, direction: Direction, described: Scene, built: World) -> Trip {
@@ -143,17 +148,8 @@ pub fn run(described: Scene, built: World) -> List<Finding> {
         and not ranking.beats(below.score(), above.score()))
   }
 
-  claim every finding in result {
-    finding.outbound.required == described.landmark.required_pixels
-      and finding.inbound.required == described.landmark.required_pixels
-  }
-
   // Each finding has the counts of a lobster at its own site, once for each direction.
-  claim every finding in result {
-    statue = built.statue_at(finding.site, described.landmark.height)
-    is_measured(finding.outbound, statue, :outbound, described, built)
-      and is_measured(finding.inbound, statue, :inbound, described, built)
-  }
+  claim every finding in result { finding.is_measured_in(built, described) }
 
   findings = described.sites.map(site => try_site(site, described, built))
   nothing_cut: List<Size> = List.filled(findings.size, 0)
