@@ -21,16 +21,6 @@ test "a crest in the road runs out to both sides as a ridge" {
   expect land.height_at(390, 40) < 2
 }
 
-test "the ground never buries the driver, even where the road crosses itself" (seed: u16) {
-  var rng = random.new(u64(seed))
-  route = Road(samples.wild_plan(edit rng))
-  land = Ground(route, [Hill { at: route.length / 2, offset: 0, height: 50, radius: 60 }])
-  for _ in 0..10 {
-    lane = route.spot(route.length * rng.float()).beside(between(edit rng, -1.75, 1.75))
-    expect land.under(lane).z < lane.z + 0.5  // This is the lowest eye that a scene allows.
-  }
-}
-
 test "the ground has no cracks to see through" {
   route = Road(plan_of([stretch(90, turn: 70, rise: 9), stretch(60, turn: -120, rise: -12)]))
   land = Ground(route, [Hill { at: 40, offset: -300, height: 9, radius: 20 }])
@@ -98,19 +88,6 @@ test "with no hills, the land is never above or below all of the road" (seed: Fe
     dent = land.dents.depth_at(corner.xy())
     expect heights[0] - 1e-6 <= corner.z + roadbed_depth + dent <= heights[heights.size - 1] + 1e-6
     expect 0 <= dent < 0.3
-  }
-}
-
-test "even the steepest hill beside the road never buries the driver" (seed: u16) {
-  var rng = random.new(u64(seed))
-  route = Road(samples.wild_plan(edit rng))
-  at = route.length * rng.float()
-  (offset, radius) = (between(edit rng, -30, 30), between(edit rng, 5, 30))
-  land = Ground(route, [Hill { at, offset, height: 500, radius }])
-  for _ in 0..10 {
-    near = (at + between(edit rng, -radius, radius)).clamp(0, route.length)
-    lane = route.spot(near).beside(between(edit rng, -1.75, 1.75))
-    expect land.under(lane).z < lane.z + 0.5
   }
 }
 
@@ -223,4 +200,22 @@ test "no part of any road is under the land" (seed: FewRoads) {
   (offset, radius) = (between(edit rng, -30, 30), between(edit rng, 5, 60))
   land = Ground(route, [Hill { at, offset, height: 50, radius }])
   for point in on_the_asphalt(route) { expect land.under(point).z < point.z }
+}
+
+// The last test tries all of the asphalt on a few roads, and this tries a little of it on many.
+test "no road is under the land where it crosses itself, or meets the steepest hill" (seed: u16) {
+  var rng = random.new(u64(seed))
+  route = Road(samples.wild_plan(edit rng))
+  broad = Hill { at: route.length / 2, offset: 0, height: 50, radius: 60 }
+  (offset, radius) = (between(edit rng, -30, 30), between(edit rng, 5, 30))
+  steep = Hill { at: route.length * rng.float(), offset, height: 500, radius }
+  (hill, reach) = each((broad, route.length), (steep, steep.radius))
+
+  land = Ground(route, [hill])
+  middle = route.spot(hill.at).position
+  near = on_the_asphalt(route).filter(point => (point - middle).xy().length() <= reach)
+  for _ in 0..10 {
+    point = near[rng.below(near.size)]
+    expect land.under(point).z < point.z
+  }
 }
