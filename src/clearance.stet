@@ -54,10 +54,12 @@ fn place_in_the_way(solids: [Triangle], described: Scene, route: Road) -> F64? {
     else place_in_lane(solids, :inbound, described, route)
 }
 
-fn refusal(entry: Str, fault: Str, at: F64) -> InvalidScene {
-  InvalidScene { message: "\"{entry}.offset\": puts it {fault} near {at.round()} m" }
+fn refusal(entry: Str, fault: Str, at: F64, condition: Str = "") -> InvalidScene {
+  InvalidScene { message: "\"{entry}.offset\": puts it {fault} near {at.round()} m{condition}" }
 }
 
+// Tries everything against the whole road. What's on it at its own `at` has been refused already,
+// by `RoadPlan.check_beside`, so this finds what a bend or another part of the road runs over.
 // Height makes no difference, so nothing may stand under a bridge either.
 pub fn check_road(described: Scene) {
   spec map = Road(described.road)
@@ -92,25 +94,35 @@ pub fn check_road(described: Scene) {
   }
 }
 
+// Whether neither driver passes through a lobster of this height, or its post, at any site.
+spec fn are_lobsters_clear(height: Extent, described: Scene, built: World) -> Bool {
+  every site in described.sites {
+    place_in_the_way(built.statue_at(site, height).triangles(), described, built.route) is none
+  }
+}
+
+// `condition` ends the message.
+fn check_lobsters(height: Extent, described: Scene, built: World, condition: Str = "") {
+  claim succeeds == are_lobsters_clear(height, described, built)
+
+  for index, site in described.sites {
+    solids = built.statue_at(site, height).triangles()
+    if place_in_the_way(solids, described, built.route) is some(place) {
+      fail refusal("sites[{index}]", "in the drivers' way", place, condition)
+    }
+  }
+}
+
 // This tries what's drawn, and the whole of each lane, wherever the frames fall. A barn that's off
 // the road can't reach a lane.
 pub fn check_lanes(described: Scene, built: World) {
   claim succeeds
-    == (every site in described.sites {
-      solids = built.statue_at(site, described.landmark.height).triangles()
-      place_in_the_way(solids, described, built.route) is none
-    }
+    == (are_lobsters_clear(described.landmark.height, described, built)
       and every tree in built.trees {
         place_in_the_way(built.triangles_of(tree), described, built.route) is none
       })
 
-  for index, site in described.sites {
-    solids = built.statue_at(site, described.landmark.height).triangles()
-    if place_in_the_way(solids, described, built.route) is some(place) {
-      fail refusal("sites[{index}]", "in the drivers' way", place)
-    }
-  }
-
+  check_lobsters(described.landmark.height, described, built)
   for tree in built.trees {
     if place_in_the_way(built.triangles_of(tree), described, built.route) is some(place) {
       fail refusal("trees[{tree.entry}]", "in the drivers' way", place)
@@ -121,17 +133,9 @@ pub fn check_lanes(described: Scene, built: World) {
 // A lobster of another height may reach a lane that the scene's own leaves clear. That goes for a
 // shorter one too, whose claws are lower.
 pub fn check_heights(heights: [Extent], described: Scene, built: World) {
-  claim succeeds == every height in heights, site in described.sites {
-    place_in_the_way(built.statue_at(site, height).triangles(), described, built.route) is none
-  }
+  claim succeeds == every height in heights { are_lobsters_clear(height, described, built) }
 
   for height in heights {
-    for index, site in described.sites {
-      solids = built.statue_at(site, height).triangles()
-      if place_in_the_way(solids, described, built.route) is some(place) {
-        message = refusal("sites[{index}]", "in the drivers' way", place).message
-        fail InvalidScene { message: "{message}, if it's {height} m tall as in --heights" }
-      }
-    }
+    check_lobsters(height, described, built, ", if it's {height} m tall as in --heights")
   }
 }

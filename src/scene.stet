@@ -119,6 +119,10 @@ fn RoadPlan.check_along(self, path: Str, at: F64) {
   }
 }
 
+// `clearance.check_road` would refuse these offsets too, and is what keeps the whole road clear.
+// But this mistake shows in the entry's own numbers. So it's reported in turn with the other
+// fields' mistakes, before the road is laid out, and with no place, since that's just the entry's
+// `at`.
 fn RoadPlan.check_beside(self, path: Str, at: F64, offset: F64, width: F64 = 0) {
   @check_along("{path}.at", at)
   if offset.abs() - width / 2 <= @width / 2 {
