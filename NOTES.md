@@ -24,15 +24,12 @@
 12. Except at a bridge, the road lies on the land, and never under it.
 
 ## Other rules
-- A site's better direction decides its rank, and its other direction only breaks a tie. So a site
-  that only one direction sees can beat one that both see.
-- `seconds_to_notice` only labels a sighting. One that's too brief still ranks by its length.
 - A stretch's `rise` is a smooth curve from one joint's grade to the next, so a long climb between
   level stretches is an S, whose top hides things.
 - The time to build the land grows with the square of the road's length. Frames are saved for the
   whole trip, which is about 80 MB for each kilometer at 70 km/h, unless `--every` thins them.
-- A frame stands for the time until the next one, and one frame falls exactly at the turnoff. That
-  frame is already too late, so a sighting that runs past the turnoff is listed in two parts.
+- A frame stands for the time until the next one. One frame falls exactly at the turnoff, and is
+  already too late.
 - If no site is seen in time, the frames are the first site's.
 - Of two choices that tie and have as many trees, the plan is the one with the earliest entry that
   the other lacks.
@@ -47,12 +44,10 @@
   there isn't "off view". A lobster's own foot is at the top of its post. The driveway is land.
 - Speed changes at once where stretches meet, and drivers don't slow down for the turnoff.
 - The driver looks the way the car points, so the lobster can vanish off the side of the view.
-- Only what's described is there. The stand has to be listed as a barn to hide anything, and a
-  sighting that's "in view from the start" might be longer if more road were described.
 - The land follows the road's heights out to both sides, and levels off beyond its ends. Crests and
   dips soften with distance from the road, but a straight, steady slope doesn't.
-- Hills are added on top, where the taller of two wins, and the road is cut through them with a 4 m
-  verge. A hill loses no more height than it has there.
+- Hills are added on top, where the taller of two wins, and the road is cut through them. A hill
+  loses no more height than it has at the road's verge.
 - Where the road turns back by over 120 degrees, neither part's heights count on the other's far
   side. Beyond the parts' ends, the land between their heights spreads out and flattens.
 - The land lies 15 cm below the road. At a sharp dip or a steep, tight bend, it's dented just enough
